@@ -1,0 +1,39 @@
+// Small warehouses for the other tests.
+import time { Date }
+import ./aisles { Spot }
+import ./layout { Dimensions, Item, Layout, Level, Shelf, Step }
+import ./units { Coordinate, Length, Name, Weight }
+
+// Day 0 is 1 March 2027.
+pub fn day(number: Int) -> Date {
+  Date.of(2027, 3, 1)?.plus_days(number) else panic("the day is in range")
+}
+
+// A shelf 100 cm wide, 50 high and 50 deep, which bears 100 kg.
+pub fn shelf_at(
+  stop: Size,
+  across_m: Coordinate,
+  along_m: Coordinate,
+  level: Level = :middle,
+) -> Shelf {
+  size = Dimensions { width: 100, height: 50, depth: 50 }
+  Shelf { stop, spot: Spot { across_m, along_m }, level, size, max_weight: 100 }
+}
+
+pub fn item_on(home: Name, width: Length = 100, weight: Weight = 10) -> Item {
+  Item { description: "", size: Dimensions { width, height: 50, depth: 50 }, weight, home }
+}
+
+// One aisle, where shelves A, B, C and D are 10, 20, 30 and 40 m from the desk.
+pub fn one_aisle(take items: List<(Name, Item)>) -> Layout {
+  var shelves = Map<Name, Shelf>()
+  shelves["A"] = shelf_at(0, 0, 10)
+  shelves["B"] = shelf_at(1, 0, 20)
+  shelves["C"] = shelf_at(2, 0, 30)
+  shelves["D"] = shelf_at(3, 0, 40, :low)
+  Layout.new(shelves, Map.of_pairs(items))
+}
+
+pub fn swap_of(first: Name, from: Name, second: Name, to: Name) -> List<Step> {
+  [Step { item: first, from, to }, Step { item: second, from: to, to: from }]
+}

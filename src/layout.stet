@@ -1,0 +1,147 @@
+// Where every item lives. A Layout can't be edited, and the only way to make one checks its limits.
+import time { Date }
+import ./aisles { Spot }
+import ./units { Centimeters, Kilograms, Label, Length, Name, Weight }
+
+pub type Level = low | middle | high
+
+// Items stand side by side on a shelf, so they share its width and its weight limit.
+pub data Shelf {
+  stop: Size,  // A pick list visits shelves in the order of their stops.
+  spot: Spot,
+  level: Level,
+  size: Dimensions,
+  max_weight: Weight,
+}
+
+// The size and the weight are those of all the item's stock, when it's fully stocked.
+pub data Item {
+  description: Label,
+  size: Dimensions,
+  weight: Weight,
+  home: Name,
+  moved_on: Date? = none,
+}
+
+pub data Dimensions { width: Length, height: Length, depth: Length }
+
+// What the items on one shelf add up to.
+pub data Load { width: Centimeters = 0, weight: Kilograms = 0 }
+
+// One item's part in a move.
+pub data Step { item: Name, from: Name, to: Name }
+
+// Items are keyed by name, and each has one `home` field, so none can have two homes.
+pub type Layout { pub readonly shelves: Map<Name, Shelf>, pub readonly items: Map<Name, Item> }
+  // Every item's home exists, and is tall and deep enough for it.
+  claim every _, item in @items {
+    @shelves.get(item.home) is some(shelf)
+      and item.size.height <= shelf.size.height
+      and item.size.depth <= shelf.size.depth
+  }
+  // No shelf holds more than its width or its weight limit.
+  claim every name, shelf in @shelves { width_on(@items.values(), name) <= shelf.size.width.units }
+  claim every name, shelf in @shelves { weight_on(@items.values(), name) <= shelf.max_weight.units }
+
+spec fn width_on(items: [Item], shelf: Name) -> Int {
+  items.sum(item => if item.home == shelf { item.size.width.units } else { 0 })
+}
+
+spec fn weight_on(items: [Item], shelf: Name) -> Int {
+  items.sum(item => if item.home == shelf { item.weight.units } else { 0 })
+}
+
+pub type Misfit =
+  | unknown_item(item: Name)
+  | unknown_shelf(item: Name, shelf: Name)
+  | elsewhere(step: Step, home: Name)
+  | over_limit(item: Name, shelf: Name, limit: Limit)
+
+pub type Limit = height | depth | width | weight
+
+pub fn Misfit.message(self) -> Text {
+  match self {
+    :unknown_item(item) => "there's no item {item}"
+    :unknown_shelf(item, shelf) => "there's no shelf {shelf} for {item}"
+    :elsewhere(step, home) => "{step.item} is on {home} now, not on {step.from}"
+    :over_limit(item, shelf, limit) => "{item} would put shelf {shelf} over its {limit.name} limit"
+  }
+}
+
+// Returns the limit that would be broken if the item joined a shelf that already has this load.
+pub fn Shelf.broken_limit(self, load: Load, item: Item) -> Limit? {
+  if item.size.height > @size.height { return :height }
+  if item.size.depth > @size.depth { return :depth }
+  if load.width + item.size.width > @size.width { return :width }
+  if load.weight + item.weight > @max_weight { return :weight }
+  none
+}
+
+pub fn Load.plus(self, item: Item) -> Load {
+  Load { width: @width + item.size.width, weight: @weight + item.weight }
+}
+
+pub fn Layout.new(take shelves: Map<Name, Shelf>, take items: Map<Name, Item>) -> Layout {
+  claim if succeeds {
+    identical(result.shelves, old shelves) and identical(result.items, old items)
+  }
+
+  listed = items.values()
+  var loads = Map<Name, Load>()
+  for at, item in listed {
+    invariant every home: Name {
+      (loads.get(home) else Load {}).width.units == width_on(listed[..at], home)
+    }
+
+    invariant every home: Name {
+      (loads.get(home) else Load {}).weight.units == weight_on(listed[..at], home)
+    }
+
+    invariant every home, shelf in shelves {
+      if loads.get(home) is some(load) {
+        load.width <= shelf.size.width and load.weight <= shelf.max_weight
+      }
+    }
+
+    name = items.key_at(at)
+    shelf = shelves.get(item.home) else fail Misfit.unknown_shelf(name, item.home)
+    load = loads.get(item.home) else Load {}
+    if shelf.broken_limit(load, item) is some(limit) {
+      fail Misfit.over_limit(name, item.home, limit)
+    }
+
+    loads[item.home] = load.plus(item)
+  }
+
+  Layout { shelves, items }
+}
+
+// Returns the layout once these steps have been made. Limits are checked only at the end, since the
+// two halves of a swap make room for each other.
+pub fn Layout.after(self, steps: [Step], date: Date) -> Layout {
+  claim if succeeds { identical(result.shelves, @shelves) }
+
+  // No item appears or disappears, and those that no step names stay just as they were.
+  claim if succeeds {
+    every name: Name {
+      result.items.has(name) == @items.has(name)
+        and (steps.any(step => step.item == name) or result.items.get(name) == @items.get(name))
+    }
+  }
+
+  claim if succeeds {
+    every step in steps {
+      result.items.get(step.item) is some(item) and item.moved_on == date
+    }
+  }
+
+  var items = copy @items
+  for step in steps {
+    edit item = items.get(step.item) else fail Misfit.unknown_item(step.item)
+    if item.home != step.from { fail Misfit.elsewhere(step, item.home) }
+    item.home = step.to
+    item.moved_on = date
+  }
+
+  Layout.new(@shelves, items)
+}
