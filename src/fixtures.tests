@@ -1,7 +1,8 @@
 // Small warehouses for the other tests.
 import time { Date }
-import ./aisles { Spot }
+import ./aisles { AisleMap, Spot }
 import ./layout { Dimensions, Item, Layout, Level, Shelf, Step }
+import ./site { Site }
 import ./units { Coordinate, Length, Name, Weight }
 
 // Day 0 is 1 March 2027.
@@ -36,4 +37,10 @@ pub fn one_aisle(take items: List<(Name, Item)>) -> Layout {
 
 pub fn swap_of(first: Name, from: Name, second: Name, to: Name) -> List<Step> {
   [Step { item: first, from, to }, Step { item: second, from: to, to: from }]
+}
+
+// The usual effort, with the desk at the front of the first aisle and a cross aisle at each end.
+pub fn plain_site() -> Site {
+  desk = Spot { across_m: 0, along_m: 0 }
+  Site { map: AisleMap { aisles_m: Map(), cross_aisles_m: [0, 50], desk } }
 }
