@@ -1,0 +1,51 @@
+fn is_near(a: F64, b: F64) -> Bool { (a - b).abs() < 1e-9 }
+
+fn after_one_day(orders: [Order]) -> Memory {
+  var memory = Memory {}
+  memory.pass_days(1, 7)
+  memory.add(orders)
+  memory
+}
+
+test "picks and companions are counted, commonest first" {
+  memory = after_one_day([["tea", "cup"], ["tea", "jam"], ["jam", "tea"], ["oil"]])
+  expect memory.per_day(memory.orders) == 4.0 and memory.traces["tea"].picks == 3.0
+  expect memory.traces["tea"].companions
+    == [Companion { item: "jam", orders: 2.0 }, Companion { item: "cup", orders: 1.0 }]
+  expect memory.traces["oil"].companions.is_empty()
+}
+
+test "an order counts half after a half-life, and is forgotten in the end" {
+  var memory = after_one_day([["tea", "jam"]])
+  memory.pass_days(7, 7)
+  expect is_near(memory.traces["tea"].picks, 0.5)
+  expect is_near(memory.traces["tea"].companions[0].orders, 0.5)
+  memory.pass_days(1_000_000, 7)
+  expect memory.traces.is_empty() and memory.per_day(memory.orders) == 0.0
+}
+
+test "steady trade has the same daily average from the first day on" {
+  var memory = Memory {}
+  for _ in 0..50 {
+    memory.pass_days(1, 7)
+    memory.add([["tea"], ["tea"], ["jam"]])
+    expect is_near(memory.per_day(memory.orders), 3.0)
+  }
+}
+
+test "days pass the same together as one at a time" (days: u8) {
+  var together = after_one_day([["tea"]]), singly = after_one_day([["tea"]])
+  together.pass_days(days, 7)
+  for _ in 0..Int(days) { singly.pass_days(1, 7) }
+  expect is_near(together.days, singly.days) and is_near(together.orders, singly.orders)
+}
+
+test "a new companion gets in past many old ones" {
+  var crowd: Order = ["tea"]
+  for number in 0..100 { crowd.push("item {number}") }
+  var memory = after_one_day([crowd])
+  memory.pass_days(1, 7)
+  memory.add([["tea", "jam"]])
+  expect memory.traces["tea"].companions.size == 24
+  expect memory.traces["tea"].companions[0].item == "jam"
+}
