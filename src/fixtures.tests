@@ -2,6 +2,8 @@
 import time { Date }
 import ./aisles { AisleMap, Spot }
 import ./layout { Dimensions, Item, Layout, Level, Shelf, Step }
+import ./memory { Order }
+import ./payback { Basis, OrdersPerDay }
 import ./site { Site }
 import ./units { Coordinate, Length, Name, Weight }
 
@@ -43,4 +45,10 @@ pub fn swap_of(first: Name, from: Name, second: Name, to: Name) -> List<Step> {
 pub fn plain_site() -> Site {
   desk = Spot { across_m: 0, along_m: 0 }
   Site { map: AisleMap { aisles_m: Map(), cross_aisles_m: [0, 50], desk } }
+}
+
+// The sample is one day's orders, and a move has 10 days to repay its labor.
+pub fn basis_of(take layout: Layout, take sample: List<Order>) -> Basis {
+  orders_per_day = OrdersPerDay(sample.size)
+  Basis { site: plain_site(), layout, sample, orders_per_day, today: day(0), payback_days: 10 }
 }

@@ -1,0 +1,122 @@
+// Decides which moves go on the list. The search only suggests them, so it can't break these rules.
+import time { Date }
+import ./layout { Item, Layout, Step }
+import ./memory { Order }
+import ./site { Days, Site }
+import ./units { Seconds }
+
+pub type OrdersPerDay = Decimal(2)
+
+// All that tonight's moves are judged by.
+pub data Basis {
+  site: Site,
+  layout: Layout,
+  sample: List<Order>,
+  orders_per_day: OrdersPerDay,
+  today: Date,
+  payback_days: Days,
+}
+
+// A swap has two steps, and a move into free room has one.
+pub data Choice { steps: List<Step>, labor: Seconds, saved_on_sample: Seconds }
+
+// A date in the future counts as recent.
+pub fn Basis.is_resting(self, item: Item) -> Bool {
+  item.moved_on is some(date) and time.days_between(date, @today) < @site.rest_days
+}
+
+// Says whether a saving on the sample, scaled up to the period's orders, covers this labor.
+pub fn Basis.repays(self, saved: Seconds, labor: Seconds) -> Bool {
+  claim result == covers(self, saved, labor)
+
+  earned = i128(saved.units) * @orders_per_day.units * @payback_days
+  earned > 0 and earned >= i128(labor.units) * @sample.size * 100
+}
+
+spec fn covers(basis: Basis, saved: Seconds, labor: Seconds) -> Bool {
+  hundredths_of_orders = basis.orders_per_day.units * basis.payback_days
+  saved.units * hundredths_of_orders > 0
+    and saved.units * hundredths_of_orders >= labor.units * basis.sample.size * 100
+}
+
+// Returns how much quicker the sample is picked if `steps` are made on top of the `earlier` moves.
+pub fn Basis.saving(self, earlier: [Choice], steps: [Step]) -> Seconds {
+  before = earlier.flat_map(choice => choice.steps)
+  after = before + steps
+  var saved: Seconds = 0
+  for order in @sample {
+    if steps.any(step => order.has(step.item)) {
+      saved += @site.pick_time(@layout, before, order) - @site.pick_time(@layout, after, order)
+    }
+  }
+
+  saved
+}
+
+// Takes the first `most` candidates that pass every rule.
+pub fn Basis.choose(self, candidates: [List<Step>], most: Size) -> List<Choice> {
+  claim result.size <= most
+
+  // Each move repays its labor by itself, and also after those above it.
+  claim every at, choice in result {
+    choice.labor == @site.labor(@layout, choice.steps)
+      and covers(self, choice.saved_on_sample, choice.labor)
+      and choice.saved_on_sample <= @saving([], choice.steps)
+      and choice.saved_on_sample <= @saving(result[..at], choice.steps)
+  }
+
+  // Recently moved items stay put.
+  claim every choice in result {
+    every step in choice.steps { has_rested(self, step) }
+  }
+
+  // Each move fits by itself, and no two touch the same shelf, so staff can skip any of them.
+  claim every choice in result { @can_make(choice.steps) }
+  claim every at, choice in result {
+    every other in result[..at] { are_apart(other.steps, choice.steps) }
+  }
+
+  var chosen = List<Choice>()
+  for steps in candidates {
+    if chosen.size == most { break }
+    if @judge(chosen, steps) is some(choice) { chosen.push(choice) }
+  }
+
+  chosen
+}
+
+spec fn has_rested(basis: Basis, step: Step) -> Bool {
+  basis.layout.items.get(step.item) is some(item)
+    and if item.moved_on is some(date) {
+      date.day_number() + basis.site.rest_days <= basis.today.day_number()
+    }
+}
+
+spec fn are_apart(first: [Step], second: [Step]) -> Bool {
+  every a in first {
+    every b in second {
+      a.from != b.from and a.from != b.to and a.to != b.from and a.to != b.to
+    }
+  }
+}
+
+fn Basis.judge(self, earlier: [Choice], steps: [Step]) -> Choice? {
+  if earlier.any(choice => shares_a_shelf(choice.steps, steps)) { return none }
+  if steps.any(step => @is_resting(@layout.items[step.item])) { return none }
+
+  labor = @site.labor(@layout, steps)
+  saved_on_sample = min(@saving([], steps), @saving(earlier, steps))
+  if not @repays(saved_on_sample, labor) or not @can_make(steps) { return none }
+  Choice { steps: copy steps, labor, saved_on_sample }
+}
+
+fn shares_a_shelf(first: [Step], second: [Step]) -> Bool {
+  first.any(
+    a => second.any(b => a.from == b.from or a.from == b.to or a.to == b.from or a.to == b.to)
+  )
+}
+
+fn Basis.can_make(self, steps: [Step]) -> Bool {
+  _ = @layout.after(steps, @today) catch _ { return false }
+  true
+}
