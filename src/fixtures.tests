@@ -1,11 +1,12 @@
 // Small warehouses for the other tests.
+import random
 import time { Date }
 import ./aisles { AisleMap, Spot }
-import ./layout { Dimensions, Item, Layout, Level, Shelf, Step }
+import ./layout { Dimensions, Item, Layout, Level, Load, Shelf, Step }
 import ./memory { Order }
 import ./payback { Basis, OrdersPerDay }
 import ./site { Site }
-import ./units { Coordinate, Length, Name, Weight }
+import ./units { Centimeters, Coordinate, Kilograms, Length, Meters, Name, Weight }
 
 // Day 0 is 1 March 2027.
 pub fn day(number: Int) -> Date {
@@ -51,4 +52,55 @@ pub fn plain_site() -> Site {
 pub fn basis_of(take layout: Layout, take sample: List<Order>) -> Basis {
   orders_per_day = OrdersPerDay(sample.size)
   Basis { site: plain_site(), layout, sample, orders_per_day, today: day(0), payback_days: 10 }
+}
+
+// A random warehouse: three aisles with 18 shelves of mixed limits, up to 24 items, some of them
+// resting, and 60 orders that favor the items with low numbers.
+pub fn random_basis(seed: Int) -> Basis {
+  var rng = random.new(seed), shelves = Map<Name, Shelf>()
+  for stop in 0..18 {
+    shelf = shelf_at(stop, Meters(stop / 6 * 4), Meters(rng.below(50)), Level.all[rng.below(3)])
+    shelves["S{stop}"] = Shelf { ..shelf, max_weight: Kilograms(rng.between(20, 60)) }
+  }
+
+  var items = Map<Name, Item>(), loads = Map<Name, Load>()
+  for number in 0..24 {
+    home = shelves.key_at(rng.below(18))
+    var item = item_on(home, Centimeters(rng.between(20, 70)), Kilograms(rng.between(1, 30)))
+    if rng.chance(0.2) { item.moved_on = day(-rng.below(40)) }
+    edit load = loads.get_or_insert(home, Load {})
+    if shelves[home].broken_limit(load, item) is none {
+      load = load.plus(item)
+      items["item {number}"] = item
+    }
+  }
+
+  var sample = List<Order>()
+  for _ in 0..60 {
+    var order: Order = []
+    for _ in 0..=rng.below(4) { order.push_unique("item {rng.below(1 + rng.below(24))}") }
+    sample.push(order)
+  }
+
+  basis_of(Layout.new(shelves, items), sample)
+}
+
+// Every swap and every move to another shelf, whether or not it fits.
+pub fn every_move(layout: Layout) -> List<List<Step>> {
+  var moves = List<List<Step>>()
+  for name, item in layout.items {
+    for shelf, _ in layout.shelves {
+      if shelf != item.home {
+        moves.push([Step { item: name, from: item.home, to: shelf }])
+      }
+    }
+
+    for other_name, other in layout.items {
+      if name < other_name and item.home != other.home {
+        moves.push(swap_of(name, item.home, other_name, other.home))
+      }
+    }
+  }
+
+  moves
 }
