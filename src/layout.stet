@@ -81,6 +81,10 @@ pub fn Load.plus(self, item: Item) -> Load {
   Load { width: @width + item.size.width, weight: @weight + item.weight }
 }
 
+pub fn Load.minus(self, item: Item) -> Load {
+  Load { width: @width - item.size.width, weight: @weight - item.weight }
+}
+
 pub fn Layout.new(take shelves: Map<Name, Shelf>, take items: Map<Name, Item>) -> Layout {
   claim if succeeds {
     identical(result.shelves, old shelves) and identical(result.items, old items)

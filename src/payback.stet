@@ -39,6 +39,11 @@ spec fn covers(basis: Basis, saved: Seconds, labor: Seconds) -> Bool {
     and saved.units * hundredths_of_orders >= labor.units * basis.sample.size * 100
 }
 
+// Scales a saving on the sample to the seconds that it should save in a day.
+pub fn Basis.daily(self, saved: Seconds) -> F64 {
+  F64(saved) * F64(@orders_per_day) / F64(@sample.size)
+}
+
 // Returns how much quicker the sample is picked if `steps` are made on top of the `earlier` moves.
 pub fn Basis.saving(self, earlier: [Choice], steps: [Step]) -> Seconds {
   before = earlier.flat_map(choice => choice.steps)

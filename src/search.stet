@@ -1,0 +1,148 @@
+// Looks for moves that are worth making. The memory suggests a few places for each item, and the
+// sample says what each of them would really save.
+import cores
+import ./layout { Item, Load, Shelf, Step }
+import ./memory { Memory, Trace }
+import ./payback { Basis }
+import ./trial { Trial }
+import ./units { Name, Seconds }
+
+// An item that's in fewer of the sample's orders may be there by luck, so it's never the reason for
+// a move. It can still be moved out of another's way.
+const least_evidence = 5
+
+const companions_heeded = 6
+const places_tried = 24
+
+// The two reasons to think that an item would be better off elsewhere.
+type Hunch = near_the_desk | near_companions
+
+// The layout and the memory, with shelves numbered so that the search needs no lookups by name.
+type Floor { basis: read Basis, bays: List<Bay> }
+
+data Bay { name: Name, shelf: Shelf, load: Load = Load {}, movable: List<Good> = [] }
+
+// `picks` and each companion's `orders` are those expected within the payback period.
+data Good { name: Name, item: Item, bay: Size, picks: F64, companions: List<Companion> }
+
+data Companion { bay: Size, orders: F64 }
+
+// A place for an item, and which of that bay's goods it would swap with, if any.
+data Place { bay: Size, partner: Size?, promise: F64 }
+
+data Candidate { steps: List<Step>, profit: F64 }
+
+// Returns moves that would each repay their labor, with the most profitable first.
+pub fn candidates(basis: Basis, memory: Memory) -> List<List<Step>> {
+  floor = Floor.new(basis, memory)
+  trial = Trial.new(basis)
+  movers = floor.bays.flat_map(bay => {
+    bay.movable.filter(good => trial.orders_with(good.name).size >= least_evidence)
+  })
+
+  var found = cores.map(movers, mover => floor.try_places(mover, trial)).flat_map(list => list)
+  found.sort_by(candidate => -candidate.profit)
+  found.map(candidate => candidate.steps)
+}
+
+fn Floor.new(basis: Basis, memory: Memory) -> Floor {
+  layout = basis.layout
+  var bays = layout.shelves.map((name, shelf) => Bay { name, shelf })
+  scale = memory.per_day(F64(basis.payback_days))
+  for name, item in layout.items {
+    bay = bay_of(basis, item)
+    bays[bay].load = bays[bay].load.plus(item)
+    if basis.is_resting(item) { continue }
+
+    trace = memory.traces.get(name) else Trace {}
+    companions = trace.companions.first_items(companions_heeded).filter_map(companion => {
+      other = try layout.items.get(companion.item)
+      Companion { bay: bay_of(basis, other), orders: companion.orders * scale }
+    })
+
+    bays[bay].movable.push(Good { name, item, bay, picks: trace.picks * scale, companions })
+  }
+
+  Floor { basis, bays }
+}
+
+fn bay_of(basis: Basis, item: Item) -> Size {
+  basis.layout.shelves.position(item.home) else panic("every item's home exists")
+}
+
+fn Floor.try_places(self, mover: Good, trial: Trial) -> List<Candidate> {
+  basis = @basis
+  var found = List<Candidate>()
+  for place in Hunch.all.flat_map(hunch => @best_places(mover, hunch)) {
+    bay = @bays[place.bay]
+    var steps: List<Step> = [Step { item: mover.name, from: mover.item.home, to: bay.name }]
+    if place.partner is some(partner) {
+      steps.push(Step { item: bay.movable[partner].name, from: bay.name, to: mover.item.home })
+    }
+
+    saved = trial.saving(steps)
+    labor = basis.site.labor(basis.layout, steps)
+    if basis.repays(saved, labor) {
+      profit = basis.daily(saved) * F64(basis.payback_days) - F64(labor)
+      found.push(Candidate { steps, profit })
+    }
+  }
+
+  found
+}
+
+// Returns the places that look best on this hunch, one for each bay, with the best first.
+fn Floor.best_places(self, mover: Good, hunch: Hunch) -> List<Place> {
+  var best = List<Place>()
+  cost_now = @cost(mover, mover.bay, hunch)
+  for bay in 0..@bays.size {
+    gain = cost_now - @cost(mover, bay, hunch)
+    is_outclassed = best.size == places_tried and gain <= best[places_tried - 1].promise
+    if gain <= 0.0 or is_outclassed { continue }
+
+    place = @best_place_in(bay, mover, hunch, gain) else continue
+    best.insert(best.partition_point(other => other.promise >= place.promise), place)
+    best.truncate(places_tried)
+  }
+
+  best
+}
+
+// Chooses among the bay's free room and each swap that fits, given what the mover gains there.
+fn Floor.best_place_in(self, bay: Size, mover: Good, hunch: Hunch, gain: F64) -> Place? {
+  home = @bays[mover.bay]
+  there = @bays[bay]
+  site = @basis.site
+  net_gain = gain - F64(site.carry_time(mover.item, home.shelf, there.shelf))
+  if there.shelf.broken_limit(there.load, mover.item) is none {
+    return Place { bay, partner: none, promise: net_gain }
+  }
+
+  var best: Place? = none
+  for partner, good in there.movable {
+    if there.shelf.broken_limit(there.load.minus(good.item), mover.item) is not none { continue }
+    if home.shelf.broken_limit(home.load.minus(mover.item), good.item) is not none { continue }
+
+    loss = @cost(good, mover.bay, hunch) - @cost(good, bay, hunch)
+    promise = net_gain - loss - F64(site.carry_time(good.item, there.shelf, home.shelf))
+    if best is none or (best is some(other) and promise > other.promise) {
+      best = Place { bay, partner, promise }
+    }
+  }
+
+  best
+}
+
+// A rough guess, from memory alone, at the seconds that an item would cost if it lived in this bay.
+fn Floor.cost(self, good: Good, bay: Size, hunch: Hunch) -> F64 {
+  site = @basis.site
+  shelf = @bays[bay].shelf
+  walking = match hunch {
+    :near_the_desk => good.picks * F64(site.walk_time(site.map.desk, shelf.spot))
+    :near_companions => good.companions.sum(companion => {
+      companion.orders * F64(site.walk_time(shelf.spot, @bays[companion.bay].shelf.spot))
+    })
+  }
+
+  walking + good.picks * F64(site.reach_time(shelf.level))
+}

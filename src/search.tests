@@ -1,0 +1,69 @@
+import ./fixtures { basis_of, every_move, item_on, one_aisle, random_basis, shelf_at, swap_of }
+import ./layout { Layout }
+
+fn search(basis: Basis) -> List<List<Step>> {
+  var memory = Memory {}
+  memory.pass_days(1, 28)
+  memory.add(basis.sample)
+  candidates(basis, memory)
+}
+
+fn full_aisle() -> Layout {
+  one_aisle([
+    ("oil", item_on("A")),
+    ("cup", item_on("B")),
+    ("jam", item_on("C")),
+    ("tea", item_on("D")),
+  ])
+}
+
+test "a popular item swaps with one near the desk that nobody wants" {
+  expect search(basis_of(full_aisle(), List.filled(5, ["tea"])))[0]
+    == swap_of("tea", "D", "oil", "A")
+}
+
+test "a handful of orders isn't a reason to move" {
+  expect search(basis_of(full_aisle(), List.filled(4, ["tea"]))).is_empty()
+  expect search(basis_of(full_aisle(), [])).is_empty()
+}
+
+test "an item joins its companion, even though that's farther from the desk" {
+  var shelves = Map<Name, Shelf>()
+  shelves["near"] = shelf_at(0, 4, 20)
+  shelves["beside"] = shelf_at(1, 20, 20)
+  shelves["far"] = shelf_at(2, 20, 20)
+  torch = Item { ..item_on("far"), moved_on: fixtures.day(0) }
+  items: List<(Name, Item)> = [("battery", item_on("near")), ("torch", torch)]
+  basis = basis_of(Layout.new(shelves, Map.of_pairs(items)), List.filled(9, ["torch", "battery"]))
+  expect search(basis)[0] == [Step { item: "battery", from: "near", to: "beside" }]
+}
+
+fn profit_of(basis: Basis, moves: [List<Step>]) -> F64 {
+  basis.choose(moves, 10).sum(choice => {
+    basis.daily(choice.saved_on_sample) * F64(basis.payback_days) - F64(choice.labor)
+  })
+}
+
+test "the search gains nearly as much as trying every move does" {
+  var searched = 0.0, exhaustive = 0.0
+  for seed in 0..20 {
+    basis = random_basis(seed)
+    ranked = every_move(basis.layout).sorted_by(steps => -profit_of(basis, [steps]))
+    searched += profit_of(basis, search(basis))
+    exhaustive += profit_of(basis, ranked)
+  }
+
+  expect exhaustive > 0.0 and searched >= 0.9 * exhaustive
+}
+
+test "whichever of the chosen moves are made, every shelf keeps its limits" {
+  basis = random_basis(each(0..20))
+  chosen = basis.choose(search(basis), 10)
+  expect chosen.size > 0
+  for made in 0..(1 << chosen.size) {
+    var layout = copy basis.layout
+    for at, choice in reverse chosen {
+      if (made >> at) & 1 == 1 { layout = layout.after(choice.steps, basis.today) }
+    }
+  }
+}
