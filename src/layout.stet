@@ -147,5 +147,5 @@ pub fn Layout.after(self, steps: [Step], date: Date) -> Layout {
     item.moved_on = date
   }
 
-  Layout.new(@shelves, items)
+  Layout.new(copy @shelves, items)
 }

@@ -1,0 +1,126 @@
+// All that's kept from one night to the next, and the only ways to change it.
+import time { Date }
+import ./history { History, Intake, OrderLine }
+import ./layout { Item, Layout, Shelf, Step }
+import ./payback { Basis, Choice, OrdersPerDay }
+import ./search
+import ./site { Days, Site }
+import ./units { Name }
+
+pub type Warehouse {
+  pub readonly site: Site,
+  pub readonly layout: Layout,
+  pub readonly history: History = History {},
+
+  // Every move that was ever listed. Its number is its position, counted from 1, so that a number
+  // from an old sheet can't be taken for one of tonight's.
+  pub readonly proposals: List<Proposal> = [],
+}
+  // Learning and proposing never change the layout.
+  claim every method except [confirm, record_moves, restock] { identical(@layout, old @layout) }
+
+pub data Proposal { steps: List<Step>, is_made: Bool = false }
+
+// Tonight's list. `numbers` has the number of each of the `choices`.
+pub data Plan { basis: Basis, choices: List<Choice>, numbers: List<Int> }
+
+pub data UnknownMove {}
+
+pub fn Warehouse.new(take site: Site, take layout: Layout) -> Warehouse {
+  Warehouse { site, layout }
+}
+
+pub fn Warehouse.learn(edit self, lines: [OrderLine]) -> Intake {
+  @history.learn(lines, @layout, @site)
+}
+
+pub fn Warehouse.propose(edit self, today: Date, payback_days: Days, most: Size) -> Plan {
+  memory = @history.memory
+  orders_per_day = OrdersPerDay.from_float(memory.per_day(memory.orders), :half_even)
+    else panic("a daily average is no more than the orders that were read")
+  sample = @history.sample.orders()
+  basis = Basis { site: @site, layout: @layout, sample, orders_per_day, today, payback_days }
+
+  choices = basis.choose(search.candidates(basis, memory), most)
+  var numbers = List<Int>()
+  for choice in choices { numbers.push(@number_for(choice.steps)) }
+  Plan { basis, choices, numbers }
+}
+
+// A move that's listed again keeps its number.
+fn Warehouse.number_for(edit self, steps: [Step]) -> Int {
+  waiting = @proposals.find_where(proposal => {
+    not proposal.is_made and (proposal.steps == steps or proposal.steps.reversed() == steps)
+  })
+
+  if waiting is some(at) { return at + 1 }
+  @proposals.push(Proposal { steps: copy steps })
+  @proposals.size
+}
+
+// Records that a listed move was made, and returns false if that was known already.
+pub fn Warehouse.confirm(edit self, number: Int, today: Date) -> Bool {
+  claim if fails { identical(self, old self) }
+
+  // Only that move's items are touched.
+  claim if succeeds {
+    every name: Name {
+      (old @proposals)[number - 1].steps.any(step => step.item == name)
+        or @layout.items.get(name) == (old @layout).items.get(name)
+    }
+  }
+
+  // A move is carried out once at most.
+  claim if succeeds { @proposals[number - 1].is_made }
+  claim if succeeds and (old @proposals)[number - 1].is_made { identical(self, old self) }
+
+  if not 1 <= number <= @proposals.size { fail UnknownMove {} }
+  proposal = @proposals[number - 1]
+  if proposal.is_made { return false }
+
+  is_news = not proposal.steps.all(step => @layout.items.get(step.item)?.home == step.to)
+  if is_news { @layout = @layout.after(proposal.steps, today) }
+  @proposals[number - 1].is_made = true
+  is_news
+}
+
+// Records where staff have put items without being asked, and returns the steps that were news.
+pub fn Warehouse.record_moves(edit self, homes: Map<Name, Name>, today: Date) -> List<Step> {
+  claim if fails { identical(self, old self) }
+  claim every name: Name {
+    homes.has(name) or @layout.items.get(name) == (old @layout).items.get(name)
+  }
+
+  var steps = List<Step>()
+  for name, to in homes {
+    item = @layout.items.get(name) else fail layout.Misfit.unknown_item(name)
+    if item.home != to { steps.push(Step { item: name, from: item.home, to }) }
+  }
+
+  @layout = @layout.after(steps, today)
+  steps
+}
+
+// Takes up new settings, shelves and items. An item that's already known stays where it is.
+pub fn Warehouse.restock(
+  edit self,
+  take site: Site,
+  take shelves: Map<Name, Shelf>,
+  listed: Map<Name, Item>,
+) {
+  claim if fails { identical(self, old self) }
+  claim every name, item in @layout.items {
+    if (old @layout).items.get(name) is some(known) {
+      item.home == known.home and item.moved_on == known.moved_on
+    }
+  }
+
+  var items = Map<Name, Item>()
+  for name, item in listed {
+    known = @layout.items.get(name) else item
+    items[name] = Item { ..item, home: known.home, moved_on: known.moved_on }
+  }
+
+  @layout = Layout.new(shelves, items)
+  @site = site
+}

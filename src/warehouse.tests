@@ -1,0 +1,76 @@
+import ./fixtures { day, item_on, one_aisle, plain_site, swap_of }
+import ./layout { Misfit }
+
+fn full_aisle() -> Warehouse {
+  items: List<(Name, Item)> = [
+    ("oil", item_on("A")),
+    ("cup", item_on("B")),
+    ("jam", item_on("C")),
+    ("tea", item_on("D")),
+  ]
+  Warehouse.new(plain_site(), one_aisle(items))
+}
+
+// Sells 20 of an item, and returns that night's list.
+fn Warehouse.night(edit self, number: Int, item: Name, count: Size = 20) -> Plan {
+  date = day(number)
+  _ = @learn(List.filled_by(count, at => OrderLine { date, order: "order {at}", item }))
+  @propose(date, 30, 10)
+}
+
+fn Warehouse.home_of(self, item: Name) -> Name { @layout.items[item].home }
+
+test "a move is listed under one number until it's confirmed, and then made once" {
+  var house = full_aisle()
+  plan = house.night(0, "tea")
+  expect plan.numbers == [1] and plan.choices[0].steps == swap_of("tea", "D", "oil", "A")
+  expect house.night(1, "tea").numbers == [1] and house.layout == full_aisle().layout
+
+  expect house.confirm(1, day(2))
+  expect not house.confirm(1, day(3))
+  expect house.home_of("tea") == "A" and house.home_of("oil") == "D"
+  expect house.layout.items["oil"].moved_on == day(2)
+  expect house.night(3, "tea").numbers.is_empty()
+}
+
+test "both items of a swap rest from the day that it's confirmed" {
+  var house = full_aisle()
+  _ = house.night(0, "tea")
+  _ = house.confirm(1, day(1))
+  expect house.night(28, "oil", 500).numbers.is_empty()
+  expect house.night(29, "oil", 500).numbers == [2]
+}
+
+test "a number that was never listed is refused" {
+  var house = full_aisle()
+  _ = house.night(0, "tea")
+  expect house.confirm(each(Int.min_value(), 0, 2), day(1)) fails UnknownMove {}
+}
+
+test "an old move can't be confirmed once its items have gone elsewhere" {
+  var house = full_aisle()
+  _ = house.night(0, "tea")
+  _ = house.record_moves(Map.of_pairs([("tea", "B"), ("cup", "D")]), day(1))
+  expect house.confirm(1, day(2)) fails Misfit.elsewhere(
+    Step { item: "tea", from: "D", to: "A" },
+    "B",
+  )
+}
+
+test "a move that's reported both by hand and by number is made once" {
+  var house = full_aisle()
+  _ = house.night(0, "tea")
+  homes: Map<Name, Name> = Map.of_pairs([("tea", "A"), ("oil", "D")])
+  expect house.record_moves(homes, day(1)).size == 2
+  expect house.record_moves(homes, day(2)).is_empty() and not house.confirm(1, day(2))
+  expect house.home_of("tea") == "A" and house.layout.items["tea"].moved_on == day(1)
+}
+
+test "restocking adds, resizes and retires items, but moves none" {
+  var house = full_aisle()
+  _ = house.night(0, "tea")
+  listed: Map<Name, Item> = Map.of_pairs([("tea", item_on("B", 50)), ("soap", item_on("A"))])
+  house.restock(plain_site(), house.layout.shelves, listed)
+  expect house.layout == one_aisle([("tea", item_on("D", 50)), ("soap", item_on("A"))])
+  expect house.confirm(1, day(1)) fails Misfit.unknown_item("oil")
+}
