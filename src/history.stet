@@ -1,4 +1,5 @@
 // Learns from order lines, and makes sure that no order counts twice.
+import csv
 import time { Date }
 import ./layout { Layout }
 import ./memory { Memory, Order }
@@ -6,7 +7,7 @@ import ./sample { Sample }
 import ./site { Site }
 import ./units { Name }
 
-pub data OrderLine { date: Date, order: Name, item: Name }
+pub data OrderLine is csv.Csv { date: Date, order: Name, item: Name }
 
 pub data History {
   memory: Memory = Memory {},

@@ -1,9 +1,10 @@
 // What the warehouse's manager sets, and how long work takes there.
+import json { Json }
 import ./aisles { AisleMap, Spot }
 import ./layout { Item, Layout, Level, Shelf, Step }
 import ./units { Kilograms, Name, Seconds }
 
-pub data Site {
+pub data Site is Json {
   map: AisleMap,
   effort: Effort = Effort {},
   rest_days: Days = 28,       // How long an item stays put after a move.

@@ -1,0 +1,137 @@
+// The files that people give the program, and the layout that it gives back.
+import csv
+import json { Json }
+import time { Date }
+import ./aisles { AisleMap, Spot }
+import ./history { OrderLine }
+import ./layout { Dimensions, Item, Layout, Level, Shelf }
+import ./site { Site }
+import ./units { Coordinate, Label, Length, Name, Weight }
+
+// What's wrong with a file, and where.
+pub data BadInput { message: Text }
+
+data ShelfRow is csv.Csv {
+  shelf: Name,
+  aisle: Name,
+  along_m: Coordinate,
+  level: Level,
+  width_cm: Length,
+  height_cm: Length,
+  depth_cm: Length,
+  max_kg: Weight,
+}
+
+data ItemRow is csv.Csv {
+  item: Name,
+  shelf: Name,
+  width_cm: Length,
+  height_cm: Length,
+  depth_cm: Length,
+  weight_kg: Weight,
+  description: Label = "",
+}
+
+pub fn read_site(text: Str) -> Site {
+  json.decode_strict<Site>(text) catch e { fail BadInput { message: "{e}" } }
+}
+
+// The rows are in the order in which a pick list visits the shelves.
+pub fn read_shelves(text: Str, map: AisleMap) -> Map<Name, Shelf> {
+  var shelves = Map<Name, Shelf>()
+  each_row<ShelfRow>(text, row => {
+    if shelves.has(row.shelf) {
+      fail BadInput { message: "shelf {row.shelf} is listed twice" }
+    }
+
+    across_m = map.aisles_m.get(row.aisle)
+      else fail BadInput { message: "there's no aisle {row.aisle} on the map" }
+    shelves[row.shelf] = Shelf {
+      stop: shelves.size,
+      spot: Spot { across_m, along_m: row.along_m },
+      level: row.level,
+      size: Dimensions { width: row.width_cm, height: row.height_cm, depth: row.depth_cm },
+      max_weight: row.max_kg,
+    }
+  })
+
+  shelves
+}
+
+pub fn read_items(text: Str) -> Map<Name, Item> {
+  var items = Map<Name, Item>()
+  each_row<ItemRow>(text, row => {
+    if items.has(row.item) { fail BadInput { message: "item {row.item} is listed twice" } }
+    size = Dimensions { width: row.width_cm, height: row.height_cm, depth: row.depth_cm }
+    items[row.item] = Item {
+      description: row.description,
+      size,
+      weight: row.weight_kg,
+      home: row.shelf,
+    }
+  })
+
+  items
+}
+
+// Writes what `read_items` reads, so that the layout can be edited and given back.
+pub fn write_items(layout: Layout) -> Text {
+  var out = csv.Writer.for_programs(',', line_ending: :lf)
+  out.write_header<ItemRow>()
+  for name, item in layout.items {
+    out.write_record(ItemRow {
+      item: name,
+      shelf: item.home,
+      width_cm: item.size.width,
+      height_cm: item.size.height,
+      depth_cm: item.size.depth,
+      weight_kg: item.weight,
+      description: item.description,
+    }) catch e {
+      panic("an item's row matches its own header")
+    }
+  }
+
+  out.take_text()
+}
+
+// One mistyped year would fade all that's remembered, so a date after today is refused.
+pub fn read_orders(text: Str, today: Date) -> List<OrderLine> {
+  var lines = List<OrderLine>()
+  each_row<OrderLine>(text, line => {
+    if line.date > today {
+      fail BadInput { message: "{line.date} is after tonight, {today}" }
+    }
+
+    lines.push(line)
+  })
+
+  lines
+}
+
+// Reads move numbers, which are separated by spaces, commas or line breaks.
+pub fn read_move_numbers(text: Str) -> List<Int> {
+  var numbers = List<Int>()
+  for at, line in text.trim_prefix("\u{feff}").lines() {
+    for word in line.replace(",", " ").words() {
+      number = word.trim_prefix("#").to_int()
+        else fail BadInput { message: "line {at + 1}: \"{word}\" isn't a move's number" }
+      numbers.push(number)
+    }
+  }
+
+  numbers
+}
+
+fn each_row<Row: csv.Csv + Owned>(text: Str, handle: fn(Row) fails BadInput) {
+  options = csv.RecordOptions { allow_missing: ["description"], trim_cells: true }
+  var reader = csv.named_reader(text, ',') catch e { fail BadInput { message: "{e}" } }
+  reader.rename_columns(name => name.trim().lower_ascii()) catch e {
+    fail BadInput { message: "{e}" }
+  }
+
+  while reader.next() catch e { fail BadInput { message: "{e}" } } {
+    row = reader.decode<Row>(options) catch e { fail BadInput { message: "{e}" } }
+    handle(row) catch e { fail BadInput { message: "line {reader.line}: {e.message}" } }
+  }
+}

@@ -1,0 +1,81 @@
+import ./fixtures { day, random_basis }
+
+const site_text =
+  `{"map": {"aisles_m": {"A": 1.5}, "cross_aisles_m": [0], "desk": {"across_m": 0, "along_m": 0}}}`
+
+const shelf_header = "shelf,aisle,along_m,level,width_cm,height_cm,depth_cm,max_kg\n"
+const item_header = "item,shelf,width_cm,height_cm,depth_cm,weight_kg\n"
+
+fn complaint(read_it: fn() fails BadInput) -> Text {
+  read_it() catch e { return e.message }
+  "no complaint"
+}
+
+fn shelves_in(rows: Str) -> Map<Name, Shelf> {
+  read_shelves("{shelf_header}{rows}", read_site(site_text).map)
+}
+
+test "a site needs only its map, and a misspelled setting is refused" {
+  expect read_site(site_text).rest_days == 28
+  expect complaint(() => _ = read_site(site_text.replace(`{"map"`, `{"rest_day": 3, "map"`)))
+    == "line 1: rest_day isn't allowed here. Did you mean rest_days?"
+  expect complaint(() => _ = read_site(site_text.replace("[0]", "[]")))
+    == `"map.cross_aisles_m": must list at least one cross aisle`
+}
+
+test "shelves are placed on the map, and numbered as they're listed" {
+  shelves = shelves_in("Z,A,2,low,90,40,50,80\nY, A ,3.25,high,90,40,50,80\n")
+  expect shelves["Z"].stop == 0 and shelves["Y"].stop == 1
+  expect shelves["Y"].spot == Spot { across_m: 1.5, along_m: 3.25 } and shelves["Y"].level == :high
+}
+
+test "a bad shelf is reported with its line" {
+  good = "Z,A,2,low,90,40,50,80\n"
+  expect complaint(() => _ = shelves_in("{good}{good}")) == "line 3: shelf Z is listed twice"
+  expect complaint(() => _ = shelves_in("Z,Q,2,low,90,40,50,80"))
+    == "line 2: there's no aisle Q on the map"
+  expect complaint(() => _ = shelves_in("Z,A,2,low,0,40,50,80"))
+    == "width_cm: must be more than 0 and at most 1000000, on line 2"
+}
+
+test "an item can't be given two homes" {
+  expect complaint(() => _ = read_items("{item_header}tea,A,1,1,1,1\ntea,B,1,1,1,1\n"))
+    == "line 3: item tea is listed twice"
+}
+
+test "a printed layout reads back the same" {
+  layout = random_basis(each(0..5)).layout
+  var items = copy layout.items
+  for _, edit item in items {
+    item.moved_on = none
+    item.description = `12" pipe, bent`
+  }
+
+  expect read_items(write_items(Layout.new(copy layout.shelves, items))) == items
+}
+
+test "orders may have other columns, but not a date in the future" {
+  text = "Item,Quantity,Order,Date\r\ntea,3,17,2027-03-02\r\n"
+  expect read_orders(text, day(1)) == [OrderLine { date: day(1), order: "17", item: "tea" }]
+  expect complaint(() => _ = read_orders(text, day(0)))
+    == "line 2: 2027-03-02 is after tonight, 2027-03-01"
+  expect complaint(() => _ = read_orders("date,order,sku\n2027-03-01,1,tea\n", day(0)))
+    == "item: there's no column with this name (no field matches 'sku'), on line 2"
+  expect read_orders("", day(0)).is_empty()
+}
+
+test "move numbers are read however they're separated" {
+  expect read_move_numbers("3, 1\r\n#12\n\n") == [3, 1, 12] and read_move_numbers("") == []
+  expect complaint(() => _ = read_move_numbers("3\nnot 4")) == `line 2: "not" isn't a move's number`
+}
+
+test "damaged input is read or refused, and never panics" (position: u16, new_byte: u8) {
+  for text in [site_text, "{shelf_header}Z,A,2,low,90,40,50,80", "{item_header}tea,A,1,1,1,1"] {
+    var bytes = copy text.bytes
+    bytes[Int(position) % bytes.size] = new_byte
+    damaged = bytes.utf8_lossy()
+    _ = complaint(() => _ = read_site(damaged))
+    _ = complaint(() => _ = read_shelves(damaged, read_site(site_text).map))
+    _ = complaint(() => _ = read_items(damaged))
+  }
+}
