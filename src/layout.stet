@@ -51,6 +51,18 @@ spec fn weight_on(items: [Item], shelf: Name) -> Int {
   items.sum(item => if item.home == shelf { item.weight.units } else { 0 })
 }
 
+// A saved layout comes back through `Layout.new`. Testing the claims as they're written would take
+// a pass over the items for each shelf.
+pub data SavedLayout { shelves: Map<Name, Shelf>, items: Map<Name, Item> }
+
+pub Layout is StandIn {
+  fn stand_in(self) -> SavedLayout { SavedLayout { shelves: @shelves, items: @items } }
+
+  fn from_stand_in(take saved: SavedLayout) -> Layout? {
+    Layout.new(saved.shelves, saved.items) catch _ { none }
+  }
+}
+
 pub type Misfit =
   | unknown_item(item: Name)
   | unknown_shelf(item: Name, shelf: Name)

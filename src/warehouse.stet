@@ -1,4 +1,5 @@
 // All that's kept from one night to the next, and the only ways to change it.
+import bytes { Bytes }
 import time { Date }
 import ./history { History, Intake, OrderLine }
 import ./layout { Item, Layout, Shelf, Step }
@@ -18,6 +19,8 @@ pub type Warehouse {
 }
   // Learning and proposing never change the layout.
   claim every method except [confirm, record_moves, restock] { identical(@layout, old @layout) }
+
+pub Warehouse is Bytes { is_saved = true }
 
 pub data Proposal { steps: List<Step>, is_made: Bool = false }
 

@@ -1,0 +1,36 @@
+// Keeps the warehouse in one file, which is replaced whole or not at all. Runs take turns with it.
+import bytes
+import io
+import ./warehouse { Warehouse }
+
+pub type Unusable = not_set_up | damaged
+
+pub fn load(path: Path) -> Warehouse {
+  saved = io.read(path) catch io.Error { reason: :missing, .. } { fail Unusable.not_set_up }
+  decode(saved)
+}
+
+// Applies a change and saves it, unless it fails. Returns what the change returned.
+pub fn change<T: Owned, E>(
+  path: Path,
+  if_missing: Warehouse?,
+  apply: readonly fn(edit Warehouse) -> T fails E,
+) -> T {
+  var outcome: T? = none
+  io.update(path, contents => {
+    var house = if contents is some(saved) {
+      decode(saved)
+    } else {
+      if_missing else fail Unusable.not_set_up
+    }
+
+    outcome = apply(edit house)
+    bytes.encode(house)
+  })
+
+  outcome else panic("an update that succeeds has applied its change")
+}
+
+fn decode(saved: [u8]) -> Warehouse {
+  bytes.try_decode<Warehouse>(saved) else fail Unusable.damaged
+}
