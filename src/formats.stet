@@ -87,7 +87,7 @@ pub fn write_items(layout: Layout) -> Text {
       depth_cm: item.size.depth,
       weight_kg: item.weight,
       description: item.description,
-    }) catch e {
+    }) catch _ {
       panic("an item's row matches its own header")
     }
   }

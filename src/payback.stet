@@ -39,9 +39,16 @@ spec fn covers(basis: Basis, saved: Seconds, labor: Seconds) -> Bool {
     and saved.units * hundredths_of_orders >= labor.units * basis.sample.size * 100
 }
 
-// Scales a saving on the sample to the seconds that it should save in a day.
-pub fn Basis.daily(self, saved: Seconds) -> F64 {
-  F64(saved) * F64(@orders_per_day) / F64(@sample.size)
+// Scales a saving on the sample to a day's orders, rounding down.
+pub fn Basis.daily(self, saved: Seconds) -> Seconds {
+  saved.mul_div(@orders_per_day.units, @sample.size * 100, :down)
+    else panic("a saving comes from a sample that isn't empty")
+}
+
+pub fn Basis.days_to_repay(self, choice: Choice) -> Int {
+  earned_daily = i128(choice.saved_on_sample.units) * @orders_per_day.units
+  owed = i128(choice.labor.units) * @sample.size * 100
+  Int((owed + earned_daily - 1) / earned_daily)
 }
 
 // Returns how much quicker the sample is picked if `steps` are made on top of the `earlier` moves.

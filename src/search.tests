@@ -40,7 +40,7 @@ test "an item joins its companion, even though that's farther from the desk" {
 
 fn profit_of(basis: Basis, moves: [List<Step>]) -> F64 {
   basis.choose(moves, 10).sum(choice => {
-    basis.daily(choice.saved_on_sample) * F64(basis.payback_days) - F64(choice.labor)
+    F64(basis.daily(choice.saved_on_sample) * basis.payback_days - choice.labor)
   })
 }
 

@@ -1,0 +1,39 @@
+import ./fixtures { basis_of, item_on, one_aisle, swap_of }
+import ./layout { Item }
+
+fn plan_of(moves: [List<Step>]) -> Plan {
+  tea = Item { ..item_on("D"), description: "Green tea" }
+  layout = one_aisle([("oil", item_on("A")), ("jam", item_on("C")), ("tea", tea)])
+  basis = basis_of(layout, [["tea"], ["tea"], ["tea"], ["jam"]])
+  choices = basis.choose(moves, 10)
+  Plan { basis, choices, numbers: List.filled_by(choices.size, at => at + 7) }
+}
+
+test "a sheet says what to carry where, and what that's worth" {
+  plan = plan_of([swap_of("tea", "D", "oil", "A"), [Step { item: "jam", from: "C", to: "B" }]])
+  expect Sheet.new(plan).plain() == """
+    Shelf moves for 2027-03-01
+
+    #7  D ↔ A
+      Take tea (Green tea) from D to A
+      Take oil from A to D
+      Saves 3 min a day. Takes 7 min, repaid in 3 days.
+
+    #8  C → B
+      Take jam from C to B
+      Saves 20 sec a day. Takes 3 min, repaid in 8 days.
+
+    In all, 10 min of work saves 3 min a day.
+    Based on a sample of 4 orders, and 4 orders a day.
+    Throw away any older list.
+
+    """
+}
+
+test "an empty list says so" {
+  expect Sheet.new(plan_of([])).closing[0]
+    == "No move was found that repays its labor within 10 days."
+}
+
+expect duration(119.9, :down) == "119 sec" and duration(179.9999, :down) == "2 min"
+expect duration(120, :up) == "2 min" and duration(120.0001, :up) == "3 min"
