@@ -2,11 +2,16 @@
 import cli
 import io
 import system
+import time { Date }
+import zone
 import ./formats { BadInput }
+import ./history { Intake, OrderLine }
 import ./layout { Item, Layout, Misfit }
+import ./sheet { Sheet }
+import ./site { Days }
 import ./store { Unusable }
 import ./units { Name }
-import ./warehouse { Warehouse }
+import ./warehouse { UnknownMove, Warehouse }
 
 // Learns which goods are picked together, and proposes shelf moves that repay their labor.
 data Options {
@@ -16,6 +21,7 @@ data Options {
 
 type Command =
   | setup(Setup)  // take in the map, shelves and items, or changes to them
+  | night(Night)  // learn the day's orders, confirm the moves that were made, and list new ones
   | layout        // print every item and its home, as CSV
 
 data Setup {
@@ -24,8 +30,22 @@ data Setup {
   items: cli.File,    // the items and their first homes, as CSV
 }
 
+data Night {
+  orders: List<cli.File>,   // order lines, as CSV
+  made: cli.File?,          // the numbers of the moves that were really made
+  payback_days: Days = 30,  // how soon a move has to repay its labor
+  moves: MoveCount = 10,    // the most moves to list
+  date: Date?,              // tonight's date (default: today)
+}
+
+type MoveCount = Size where it >= 1
+
 Options is cli.Cli { command as "COMMAND" }
 Setup is cli.Cli { site as "SITE", shelves as "SHELVES", items as "ITEMS" }
+Night is cli.Cli { orders as "ORDERS" }
+
+// `notes` go to standard error, so that `text` can go straight to a printer.
+data Output { text: Text, notes: List<Text> = [] }
 
 // Why a command changed nothing.
 data Refusal { message: Text }
@@ -38,20 +58,22 @@ fn main() -> u8 {
       Misfit(misfit) => report(1, misfit.message())
       Unusable(:not_set_up) => report(2, "there's no saved warehouse here, so run setup first")
       Unusable(:damaged) => report(2, "the data file is damaged, or isn't this program's")
+      zone.UnknownZone(error) => report(2, "{error}")
       io.Error(error) => report(2, error.unquoted())
     }
   }
 
-  io.write_stdout(output) catch e { return report(3, "the output was lost: {e.text()}") }
+  for note in output.notes { _ = report(0, note) }
+  io.write_stdout(output.text) catch e { return report(3, "the output was lost: {e.text()}") }
   0
 }
 
-// Returns what to print.
-fn run(options: Options) -> Text {
+fn run(options: Options) -> Output {
   path: Path = options.data?.path() else "warehouse.data"
   match options.command {
-    :setup(files) => set_up(path, files)
-    :layout => formats.write_items(store.load(path).layout)
+    :setup(files) => Output { text: set_up(path, files) }
+    :night(night) => run_night(path, night)
+    :layout => Output { text: formats.write_items(store.load(path).layout) }
   }
 }
 
@@ -80,6 +102,68 @@ fn describe_restock(before: Layout, after: Layout, listed: Map<Name, Item>) -> T
   }
 
   summary
+}
+
+fn run_night(path: Path, night: Night) -> Output {
+  today = date_or_today(night.date)
+  var lines = List<OrderLine>(), made = List<Int>()
+  for file in night.orders {
+    lines.append(read_file(file, text => formats.read_orders(text, today)))
+  }
+
+  if night.made is some(file) {
+    made = read_file(file, text => formats.read_move_numbers(text))
+  }
+
+  store.change(path, if_missing: none, (edit house) => {
+    confirmed = confirm_all(edit house, made, today)
+    intake = house.learn(lines)
+    plan = house.propose(today, night.payback_days, night.moves)
+    Output { text: Sheet.new(plan).plain(), notes: describe_night(confirmed, intake) }
+  })
+}
+
+// Returns how many of the moves were news.
+fn confirm_all(edit house: Warehouse, made: [Int], today: Date) -> Int {
+  var confirmed = 0
+  for number in made {
+    is_news = house.confirm(number, today) catch failure {
+      reason = match failure {
+        UnknownMove(_) => "it was never listed"
+        Misfit(misfit) => misfit.message()
+      }
+
+      fail Refusal { message: "move {number} can't be confirmed: {reason}" }
+    }
+
+    if is_news { confirmed += 1 }
+  }
+
+  confirmed
+}
+
+fn describe_night(confirmed: Int, intake: Intake) -> List<Text> {
+  orders = intake.new_orders.with_noun("order", "orders")
+  var notes: List<Text> = ["learned {orders} and confirmed {confirmed.with_noun("move", "moves")}"]
+  if intake.old_lines > 0 {
+    lines = intake.old_lines.with_noun("order line", "order lines")
+    notes.push("skipped {lines}: already learned, or older than the last day that was")
+  }
+
+  if intake.unknown_items.keys() is [first, ..] {
+    items = intake.unknown_items.size.with_noun("unknown item", "unknown items")
+    notes.push("skipped {items}, such as {first}")
+  }
+
+  notes
+}
+
+// A date in the future would end every item's rest early.
+fn date_or_today(given: Date?) -> Date {
+  today = zone.local(system.time_zone()).to_local(Clock.now()).date
+  date = given else today
+  if date > today { fail Refusal { message: "{date} is after today, {today}" } }
+  date
 }
 
 fn read_file<T: Owned>(file: cli.File, parse: fn(Str) -> T fails BadInput) -> T {

@@ -1,7 +1,10 @@
 // These tests run the real main on a simulated machine.
-import server/scenarios { CommandResult, run_command, write_file }
+import time
+import server/scenarios {
+  CommandResult, check_all_or_nothing, check_concurrent, run_command, write_file,
+}
 
-const site =
+const site_json =
   `{"map": {"aisles_m": {"1": 0}, "cross_aisles_m": [0], "desk": {"across_m": 0, "along_m": 0}}}`
 
 const shelves = """
@@ -24,13 +27,22 @@ fn items_on(homes: Str) -> Text {
   text
 }
 
+// Twenty orders, each for this item alone.
+fn orders_for(item: Str, date: Str) -> Text {
+  var text = "date,order,item\n"
+  for number in 0..20 { text += "{date},{item} {number},{item}\n" }
+  text
+}
+
 const setup = "setup site.json shelves.csv items.csv"
 
 fn with_files(scene: fn()) {
   scenarios.run(main, autostart: false, () => {
-    write_file("site.json", site)
+    write_file("site.json", site_json)
     write_file("shelves.csv", shelves)
     write_file("items.csv", items_on("ABCD"))
+    write_file("tea.csv", orders_for("tea", "1999-03-01"))
+    write_file("made.txt", "1\n")
     scene()
   })
 }
@@ -93,4 +105,94 @@ test "a file that isn't a saved warehouse is never replaced" with scenarios {
     expect scenarios.read_file("items.csv") == items_on("ABCD")
     expect run_command("setup x y z") == refused(2, "x: no such file or folder")
   })
+}
+
+const first_night = "night tea.csv --date 1999-03-01"
+
+test "a night lists a move, which changes the layout only once it's confirmed" with scenarios {
+  with_warehouse(() => {
+    stdout = """
+      Shelf moves for 1999-03-01
+
+      #1  D ↔ A
+        Take tea from D to A
+        Take oil from A to D
+        Saves 21 min a day. Takes 7 min, repaid in 1 day.
+
+      In all, 7 min of work saves 21 min a day.
+      Based on a sample of 20 orders, and 20 orders a day.
+      Throw away any older list.
+
+      """
+    expect run_command(first_night)
+      == CommandResult { stdout, stderr: "shelf-moves: learned 20 orders and confirmed 0 moves\n" }
+    expect homes_are("ABCD")
+
+    again = run_command(first_night)
+    expect again.stdout == stdout and again.stderr.contains("skipped 20 order lines")
+
+    for confirmed in ["1 move", "0 moves"] {
+      next = run_command("night --made made.txt --date 1999-03-02")
+      expect next.stderr == "shelf-moves: learned 0 orders and confirmed {confirmed}\n"
+      expect next.stdout.contains("No move was found") and homes_are("DBCA")
+    }
+  })
+}
+
+test "the period and the length of the list can be chosen" with scenarios {
+  with_warehouse(() => {
+    write_file("jam.csv", orders_for("jam", "1999-03-01"))
+    expect run_command("{first_night} jam.csv").stdout.count("#") == 2
+    expect run_command("night --moves 1").stdout.count("#") == 1
+
+    // Four weeks without orders bring the daily average down to a few.
+    write_file("late.csv", "date,order,item\n1999-03-29,1,gift\n1999-03-29,1,tea\n")
+    late = run_command("night late.csv --payback-days 1")
+    expect late.stdout.contains("No move was found that repays its labor within 1 day.")
+    expect late.stderr.contains("skipped 1 unknown item, such as gift")
+  })
+}
+
+test "a night with any bad input saves nothing" with scenarios {
+  with_warehouse(() => {
+    _ = run_command(first_night)
+    saved = scenarios.read_file_bytes("warehouse.data")
+    write_file("jam.csv", orders_for("jam", "1999-03-02"))
+    write_file("typo.txt", "1 2")
+    expect run_command("night jam.csv --made typo.txt")
+      == refused(1, "move 2 can't be confirmed: it was never listed")
+    expect run_command("night jam.csv --made made.txt --date 1999-03-01")
+      == refused(1, "jam.csv: line 2: 1999-03-02 is after tonight, 1999-03-01")
+    expect run_command("night jam.csv --date 9999-01-01")
+      == refused(1, "9999-01-01 is after today, {time.date(Clock.now())}")
+    expect run_command("night jam.csv --made absent")
+      == refused(2, "absent: no such file or folder")
+    expect scenarios.read_file_bytes("warehouse.data") == saved
+  })
+}
+
+table Job | arguments: Str {
+  learn   | "night jam.csv --date 1999-03-02"
+  confirm | "night --made made.txt --date 1999-03-02"
+  restock | "setup site.json shelves.csv fewer.csv"
+  look    | "layout"
+}
+
+fn after_first_night(scene: fn()) {
+  with_warehouse(() => {
+    write_file("jam.csv", orders_for("jam", "1999-03-02"))
+    write_file("fewer.csv", items_on("ABCD").replace("cup,", "mug,"))
+    expect run_command(first_night).exit_code == 0
+    scene()
+  })
+}
+
+test "two commands at once act as if one ran after the other" with scenarios {
+  first = each(Job.all)
+  second = each(Job.all)
+  after_first_night(() => check_concurrent(first.arguments, second.arguments))
+}
+
+test "whatever fails, a night is saved whole or not at all" with scenarios {
+  after_first_night(() => check_all_or_nothing("night jam.csv --made made.txt --date 1999-03-02"))
 }

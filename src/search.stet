@@ -1,6 +1,6 @@
 // Looks for moves that are worth making. The memory suggests a few places for each item, and the
 // sample says what each of them would really save.
-import cores
+import parallel
 import ./layout { Item, Load, Shelf, Step }
 import ./memory { Memory, Trace }
 import ./payback { Basis }
@@ -40,7 +40,7 @@ pub fn candidates(basis: Basis, memory: Memory) -> List<List<Step>> {
     bay.movable.filter(good => trial.orders_with(good.name).size >= least_evidence)
   })
 
-  var found = cores.map(movers, mover => floor.try_places(mover, trial)).flat_map(list => list)
+  var found = parallel.map(movers, mover => floor.try_places(mover, trial)).flat_map(list => list)
   found.sort_by(candidate => -candidate.profit)
   found.map(candidate => candidate.steps)
 }
