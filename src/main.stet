@@ -22,6 +22,7 @@ data Options {
 type Command =
   | setup(Setup)  // take in the map, shelves and items, or changes to them
   | night(Night)  // learn the day's orders, confirm the moves that were made, and list new ones
+  | moved(Moved)  // record moves that weren't on a list
   | layout        // print every item and its home, as CSV
 
 data Setup {
@@ -38,11 +39,17 @@ data Night {
   date: Date?,              // tonight's date (default: today)
 }
 
+data Moved {
+  homes: List<Name>,  // each item, followed by the shelf that it's on now
+  date: Date?,        // when they were moved (default: today)
+} where homes.size > 0 and homes.size % 2 == 0, "name each item, and then its new shelf"
+
 type MoveCount = Size where it >= 1
 
 Options is cli.Cli { command as "COMMAND" }
 Setup is cli.Cli { site as "SITE", shelves as "SHELVES", items as "ITEMS" }
 Night is cli.Cli { orders as "ORDERS" }
+Moved is cli.Cli { homes as "ITEM-AND-SHELF" }
 
 // `notes` go to standard error, so that `text` can go straight to a printer.
 data Output { text: Text, notes: List<Text> = [] }
@@ -73,6 +80,7 @@ fn run(options: Options) -> Output {
   match options.command {
     :setup(files) => Output { text: set_up(path, files) }
     :night(night) => run_night(path, night)
+    :moved(moved) => Output { text: record_moves(path, moved) }
     :layout => Output { text: formats.write_items(store.load(path).layout) }
   }
 }
@@ -105,6 +113,10 @@ fn describe_restock(before: Layout, after: Layout, listed: Map<Name, Item>) -> T
 }
 
 fn run_night(path: Path, night: Night) -> Output {
+  // A night changes the layout only by confirming moves, and only if it's given a file of them.
+  claim Warehouse.restock never called and Warehouse.record_moves never called
+  claim if night.made is none { Warehouse.confirm never called }
+
   today = date_or_today(night.date)
   var lines = List<OrderLine>(), made = List<Int>()
   for file in night.orders {
@@ -156,6 +168,19 @@ fn describe_night(confirmed: Int, intake: Intake) -> List<Text> {
   }
 
   notes
+}
+
+fn record_moves(path: Path, moved: Moved) -> Text {
+  date = date_or_today(moved.date)
+  var homes = Map<Name, Name>()
+  for pair in moved.homes.chunks(2) {
+    if homes.has(pair[0]) { fail Refusal { message: "{pair[0]} is named twice" } }
+    homes[pair[0]] = pair[1]
+  }
+
+  steps = store.change(path, if_missing: none, (edit house) => house.record_moves(homes, date))
+  if steps.is_empty() { return "That was known already.\n" }
+  steps.map(step => "Moved {step.item} from {step.from} to {step.to}.\n").join("")
 }
 
 // A date in the future would end every item's rest early.

@@ -171,9 +171,30 @@ test "a night with any bad input saves nothing" with scenarios {
   })
 }
 
+test "moves that staff chose are recorded if they fit, and then rest" with scenarios {
+  with_warehouse(() => {
+    _ = run_command(first_night)
+    expect run_command("moved tea C") == refused(1, "tea would put shelf C over its width limit")
+    expect run_command("moved tea Z") == refused(1, "there's no shelf Z for tea")
+    expect run_command("moved gift A") == refused(1, "there's no item gift")
+    expect run_command("moved tea C jam D tea B") == refused(1, "tea is named twice")
+    expect run_command("moved tea C jam").exit_code == 2 and homes_are("ABCD")
+
+    swap_command = "moved tea C jam D --date 1999-03-02"
+    expect run_command(swap_command).stdout == "Moved tea from D to C.\nMoved jam from C to D.\n"
+    expect run_command(swap_command).stdout == "That was known already.\n" and homes_are("ABDC")
+
+    expect run_command("night --made made.txt")
+      == refused(1, "move 1 can't be confirmed: tea is on C now, not on D")
+    expect run_command("night --date 1999-03-29").stdout.contains("No move was found")
+    expect run_command("night --date 1999-03-30").stdout.contains("#2  C ↔ A")
+  })
+}
+
 table Job | arguments: Str {
   learn   | "night jam.csv --date 1999-03-02"
   confirm | "night --made made.txt --date 1999-03-02"
+  by_hand | "moved cup C jam B --date 1999-03-02"
   restock | "setup site.json shelves.csv fewer.csv"
   look    | "layout"
 }
@@ -188,6 +209,7 @@ fn after_first_night(scene: fn()) {
 }
 
 test "two commands at once act as if one ran after the other" with scenarios {
+  set_time_limit(120s)
   first = each(Job.all)
   second = each(Job.all)
   after_first_night(() => check_concurrent(first.arguments, second.arguments))
