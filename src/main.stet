@@ -7,7 +7,7 @@ import zone
 import ./formats { BadInput }
 import ./history { Intake, OrderLine }
 import ./layout { Item, Layout, Misfit }
-import ./sheet { Sheet }
+import ./sheet { Format, Sheet }
 import ./site { Days }
 import ./store { Unusable }
 import ./units { Name }
@@ -36,6 +36,7 @@ data Night {
   made: cli.File?,          // the numbers of the moves that were really made
   payback_days: Days = 30,  // how soon a move has to repay its labor
   moves: MoveCount = 10,    // the most moves to list
+  format: Format = :large,  // large type, plain text, or a page to print
   date: Date?,              // tonight's date (default: today)
 }
 
@@ -48,7 +49,7 @@ type MoveCount = Size where it >= 1
 
 Options is cli.Cli { command as "COMMAND" }
 Setup is cli.Cli { site as "SITE", shelves as "SHELVES", items as "ITEMS" }
-Night is cli.Cli { orders as "ORDERS" }
+Night is cli.Cli { orders as "ORDERS", format as "--format" }
 Moved is cli.Cli { homes as "ITEM-AND-SHELF" }
 
 // `notes` go to standard error, so that `text` can go straight to a printer.
@@ -131,7 +132,7 @@ fn run_night(path: Path, night: Night) -> Output {
     confirmed = confirm_all(edit house, made, today)
     intake = house.learn(lines)
     plan = house.propose(today, night.payback_days, night.moves)
-    Output { text: Sheet.new(plan).plain(), notes: describe_night(confirmed, intake) }
+    Output { text: Sheet.new(plan).render(night.format), notes: describe_night(confirmed, intake) }
   })
 }
 

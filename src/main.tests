@@ -107,7 +107,7 @@ test "a file that isn't a saved warehouse is never replaced" with scenarios {
   })
 }
 
-const first_night = "night tea.csv --date 1999-03-01"
+const first_night = "night tea.csv --date 1999-03-01 --format plain"
 
 test "a night lists a move, which changes the layout only once it's confirmed" with scenarios {
   with_warehouse(() => {
@@ -117,7 +117,7 @@ test "a night lists a move, which changes the layout only once it's confirmed" w
       #1  D ↔ A
         Take tea from D to A
         Take oil from A to D
-        Saves 21 min a day. Takes 7 min, repaid in 1 day.
+        Saves 21 min/day. Takes 7 min, repaid in 1 day.
 
       In all, 7 min of work saves 21 min a day.
       Based on a sample of 20 orders, and 20 orders a day.
@@ -143,7 +143,7 @@ test "the period and the length of the list can be chosen" with scenarios {
   with_warehouse(() => {
     write_file("jam.csv", orders_for("jam", "1999-03-01"))
     expect run_command("{first_night} jam.csv").stdout.count("#") == 2
-    expect run_command("night --moves 1").stdout.count("#") == 1
+    expect run_command("night --moves 1 --format plain").stdout.count("#") == 1
 
     // Four weeks without orders bring the daily average down to a few.
     write_file("late.csv", "date,order,item\n1999-03-29,1,gift\n1999-03-29,1,tea\n")
@@ -187,7 +187,7 @@ test "moves that staff chose are recorded if they fit, and then rest" with scena
     expect run_command("night --made made.txt")
       == refused(1, "move 1 can't be confirmed: tea is on C now, not on D")
     expect run_command("night --date 1999-03-29").stdout.contains("No move was found")
-    expect run_command("night --date 1999-03-30").stdout.contains("#2  C ↔ A")
+    expect run_command("night --date 1999-03-30 --format plain").stdout.contains("#2  C ↔ A")
   })
 }
 

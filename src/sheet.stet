@@ -1,8 +1,14 @@
 // Puts tonight's list into words. Savings are rounded down and labor up, so it never overpromises.
+import markup
+import ./large_type
 import ./layout { Step }
 import ./payback { Basis, Choice }
 import ./units { Seconds }
 import ./warehouse { Plan }
+
+const style: Html = embed "sheet_style.html"
+
+pub type Format = large | plain | html
 
 pub data Sheet { title: Text, moves: List<Move>, closing: List<Text> }
 
@@ -17,17 +23,58 @@ pub fn Sheet.new(plan: Plan) -> Sheet {
   Sheet { title: "Shelf moves for {plan.basis.today}", moves, closing: closing_lines(plan) }
 }
 
-pub fn Sheet.plain(self) -> Text {
+pub fn Sheet.render(self, format: Format) -> Text {
+  match format {
+    :large => @text(move => move.large_lines())
+    :plain => @text(move => move.plain_lines())
+    :html => @page().text()
+  }
+}
+
+fn Sheet.text(self, lines_of: fn(Move) -> List<Text>) -> Text {
   var lines: List<Text> = [@title, ""]
   for move in @moves {
-    lines.push(move.headline)
-    for instruction in move.instructions { lines.push("  {instruction}") }
-    lines.push("  {move.saving}. {move.cost}.")
+    lines.append(lines_of(move))
     lines.push("")
   }
 
   lines.extend(@closing)
   "{lines.join("\n")}\n"
+}
+
+fn Move.plain_lines(self) -> List<Text> {
+  details = @instructions + ["{@saving}. {@cost}."]
+  [@headline] + details.map(line => "  {line}")
+}
+
+fn Move.large_lines(self) -> List<Text> {
+  details = @instructions + ["{@cost}."]
+  large_type.draw(@headline) + large_type.draw(@saving) + details.map(line => "  {line}")
+}
+
+// A page for the printer, with a box to tick beside each move.
+fn Sheet.page(self) -> Html {
+  var sections = List<Html>()
+  for move in @moves {
+    sections.push("""
+      <section><h2>{move.headline}</h2>{paragraphs(move.instructions)}
+      <p><b>{move.saving}.</b> {move.cost}.</p></section>
+      """)
+  }
+
+  """
+    <!doctype html><html lang="en"><meta charset="utf-8"><title>{@title}</title>
+    {style}<h1>{@title}</h1>
+    {sections}
+    <footer>{paragraphs(@closing)}</footer></html>
+
+    """
+}
+
+fn paragraphs(lines: [Text]) -> List<Html> {
+  var html = List<Html>()
+  for line in lines { html.push("<p>{line}</p>") }
+  html
 }
 
 fn describe_move(basis: Basis, number: Int, choice: Choice) -> Move {
@@ -37,7 +84,7 @@ fn describe_move(basis: Basis, number: Int, choice: Choice) -> Move {
   Move {
     headline: "#{number}  {first.from} {arrow} {first.to}",
     instructions: choice.steps.map(step => instruction(basis, step)),
-    saving: "Saves {duration(basis.daily(choice.saved_on_sample), :down)} a day",
+    saving: "Saves {duration(basis.daily(choice.saved_on_sample), :down)}/day",
     cost: "Takes {duration(choice.labor, :up)}, repaid in {days}",
   }
 }
