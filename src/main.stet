@@ -7,6 +7,7 @@ import zone
 import ./formats { BadInput }
 import ./history { Intake, OrderLine }
 import ./layout { Item, Layout, Misfit }
+import ./payback { MoveCount }
 import ./sheet { Format, Sheet }
 import ./site { Days }
 import ./store { Unusable }
@@ -44,8 +45,6 @@ data Moved {
   homes: List<Name>,  // each item, followed by the shelf that it's on now
   date: Date?,        // when they were moved (default: today)
 } where homes.size > 0 and homes.size % 2 == 0, "name each item, and then its new shelf"
-
-type MoveCount = Size where it >= 1
 
 Options is cli.Cli { command as "COMMAND" }
 Setup is cli.Cli { site as "SITE", shelves as "SHELVES", items as "ITEMS" }

@@ -6,6 +6,7 @@ import ./site { Days, Site }
 import ./units { Seconds }
 
 pub type OrdersPerDay = Decimal(2)
+pub type MoveCount = Int where it >= 1
 
 // All that tonight's moves are judged by.
 pub data Basis {
@@ -66,7 +67,7 @@ pub fn Basis.saving(self, earlier: [Choice], steps: [Step]) -> Seconds {
 }
 
 // Takes the first `most` candidates that pass every rule.
-pub fn Basis.choose(self, candidates: [List<Step>], most: Size) -> List<Choice> {
+pub fn Basis.choose(self, candidates: [List<Step>], most: MoveCount) -> List<Choice> {
   claim result.size <= most
 
   // Each move repays its labor by itself, and also after those above it.

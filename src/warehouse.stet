@@ -3,7 +3,7 @@ import bytes { Bytes }
 import time { Date }
 import ./history { History, Intake, OrderLine }
 import ./layout { Item, Layout, Shelf, Step }
-import ./payback { Basis, Choice, OrdersPerDay }
+import ./payback { Basis, Choice, MoveCount, OrdersPerDay }
 import ./search
 import ./site { Days, Site }
 import ./units { Name }
@@ -37,7 +37,7 @@ pub fn Warehouse.learn(edit self, lines: [OrderLine]) -> Intake {
   @history.learn(lines, @layout, @site)
 }
 
-pub fn Warehouse.propose(edit self, today: Date, payback_days: Days, most: Size) -> Plan {
+pub fn Warehouse.propose(edit self, today: Date, payback_days: Days, most: MoveCount) -> Plan {
   memory = @history.memory
   orders_per_day = OrdersPerDay.from_float(memory.per_day(memory.orders), :half_even)
     else panic("a daily average is no more than the orders that were read")
