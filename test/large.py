@@ -1,0 +1,25 @@
+#!/usr/bin/env python3
+"""Runs each command on a large warehouse: 30,000 shelves, 52,000 items and 50,000 orders a night."""
+import sys
+import time
+
+sys.dont_write_bytecode = True
+from made_up import Warehouse, after, listed_moves, run
+
+house = Warehouse(aisles=100, bays=100)
+run("setup", "site.json", "shelves.csv", "items.csv")
+made = []
+for date in ["2020-03-01", "2020-03-02"]:
+    orders = house.draw_orders(50_000, most_draws=6)
+    started = time.monotonic()
+    moves = listed_moves(house.night(date, orders, made))
+    print(f"{sum(map(len, orders))} order lines took {time.monotonic() - started:.1f} s")
+    assert len(moves) == 10
+    made = [number for number, _ in moves]
+    for _, steps in moves:
+        house.homes = after(house.homes, steps)
+
+# The second night's moves are reported by hand.
+run("moved", *[name for _, steps in moves for item, _, target in steps for name in (item, target)])
+house.check_limits(house.homes)
+assert dict(row.split(",")[:2] for row in run("layout").splitlines()[1:]) == house.homes

@@ -1,0 +1,129 @@
+"""A made-up warehouse for the scripts, and a plain model of it that shares no code with the program."""
+import itertools
+import json
+import os
+import random
+import re
+import subprocess
+
+REACH_SECONDS = {"low": 4, "middle": 0, "high": 3}
+SHELF_WIDTH = 100
+
+
+def run(*arguments):
+    done = subprocess.run([os.environ["PROGRAM"], *arguments], capture_output=True, encoding="utf-8")
+    assert done.returncode == 0, f"{arguments} exited with {done.returncode}: {done.stderr}"
+    return done.stdout
+
+
+def write_csv(name, header, rows):
+    with open(name, "w") as file:
+        file.write(header + "\n")
+        file.writelines(",".join(map(str, row)) + "\n" for row in rows)
+
+
+def listed_moves(sheet):
+    """Returns each move's number and its steps, which are (item, from, to)."""
+    blocks = re.findall(r"^#(\d+) .*\n((?:  .*\n)+)", sheet, re.M)
+    return [(number, re.findall(r"Take (\S+) from (\S+) to (\S+)", text)) for number, text in blocks]
+
+
+class Warehouse:
+    """Goods are put anywhere. A few are popular, and each has a companion."""
+
+    def __init__(self, aisles, bays, **settings):
+        self.random = random.Random(1)
+        self.cross_aisles = [0, bays + 1]
+        self.shelves, self.items, self.homes = {}, {}, {}
+        for aisle in range(aisles):
+            for bay in range(1, bays + 1)[:: -1 if aisle % 2 else 1]:
+                for level, height, max_kg in [("low", 60, 120), ("middle", 45, 60), ("high", 30, 30)]:
+                    self.add_shelf(f"{aisle}-{bay}-{level}", aisle, bay, level, height, max_kg)
+
+        self.ranked = self.random.sample(list(self.items), len(self.items))
+        self.popularity = list(itertools.accumulate(1 / (n + 5) for n in range(len(self.ranked))))
+        self.write_files(aisles, settings)
+
+    def add_shelf(self, name, aisle, along, level, height, max_kg):
+        self.shelves[name] = dict(
+            stop=len(self.shelves), aisle=aisle, along=along, level=level, height=height, max_kg=max_kg
+        )
+        for _ in range(self.random.choice([1, 2, 2, 2])):
+            item = f"item{len(self.items)}"
+            draw = self.random.randint
+            self.items[item] = dict(width=draw(30, 50), height=draw(10, height), kg=draw(1, max_kg // 2))
+            self.homes[item] = name
+
+    def write_files(self, aisles, settings):
+        aisle_map = {
+            "aisles_m": {aisle: 3 * aisle for aisle in range(aisles)},
+            "cross_aisles_m": self.cross_aisles,
+            "desk": {"across_m": 0, "along_m": 0},
+        }
+        with open("site.json", "w") as file:
+            json.dump({"map": aisle_map, **settings}, file)
+        write_csv(
+            "shelves.csv",
+            "shelf,aisle,along_m,level,width_cm,height_cm,depth_cm,max_kg",
+            [
+                (name, s["aisle"], s["along"], s["level"], SHELF_WIDTH, s["height"], 50, s["max_kg"])
+                for name, s in self.shelves.items()
+            ],
+        )
+        write_csv(
+            "items.csv",
+            "item,shelf,width_cm,height_cm,depth_cm,weight_kg",
+            [(name, self.homes[name], i["width"], i["height"], 40, i["kg"]) for name, i in self.items.items()],
+        )
+
+    def draw_orders(self, count, most_draws=3):
+        orders = []
+        for _ in range(count):
+            draws = self.random.randint(1, most_draws)
+            ranks = self.random.choices(range(len(self.ranked)), cum_weights=self.popularity, k=draws)
+            ranks += [rank ^ 1 for rank in ranks if self.random.random() < 0.4]
+            orders.append([self.ranked[rank] for rank in sorted(set(ranks)) if rank < len(self.ranked)])
+        return orders
+
+    def night(self, date, orders, made):
+        lines = [(date, number, item) for number, order in enumerate(orders) for item in order]
+        write_csv("orders.csv", "date,order,item", lines)
+        with open("made.txt", "w") as file:
+            file.write("\n".join(made))
+        return run("night", "orders.csv", "--made", "made.txt", "--date", date, "--format", "plain")
+
+    def walk(self, a, b):
+        if a["aisle"] == b["aisle"]:
+            return abs(a["along"] - b["along"])
+        ends = min(abs(a["along"] - end) + abs(b["along"] - end) for end in self.cross_aisles)
+        return 3 * abs(a["aisle"] - b["aisle"]) + ends
+
+    def picking_seconds(self, orders, homes):
+        desk, seconds = dict(aisle=0, along=0), 0
+        for order in orders:
+            route = sorted((self.shelves[homes[item]] for item in order), key=lambda shelf: shelf["stop"])
+            seconds += sum(map(self.walk, [desk] + route, route + [desk]))
+            seconds += sum(REACH_SECONDS[shelf["level"]] for shelf in route)
+        return seconds
+
+    def labor_seconds(self, steps):
+        seconds = 0
+        for item, source, target in steps:
+            kg, a, b = self.items[item]["kg"], self.shelves[source], self.shelves[target]
+            trip = 2 * self.walk(a, b) + REACH_SECONDS[a["level"]] + REACH_SECONDS[b["level"]]
+            seconds += 120 + 2 * kg + -(-kg // 25) * trip
+        return seconds
+
+    def check_limits(self, homes):
+        held = {name: [] for name in self.shelves}
+        for item, home in homes.items():
+            held[home].append(self.items[item])
+        for name, shelf in self.shelves.items():
+            assert sum(item["width"] for item in held[name]) <= SHELF_WIDTH, f"{name} is overfull"
+            assert sum(item["kg"] for item in held[name]) <= shelf["max_kg"], f"{name} is overloaded"
+            assert all(item["height"] <= shelf["height"] for item in held[name]), f"{name} is too low"
+
+
+def after(homes, steps):
+    assert all(homes[item] == source for item, source, _ in steps), f"{steps} starts elsewhere"
+    return {**homes, **{item: target for item, _, target in steps}}
