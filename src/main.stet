@@ -30,6 +30,7 @@ data Setup {
   site: cli.File,     // the aisle map and settings, as JSON
   shelves: cli.File,  // the shelves in pick-list order, as CSV
   items: cli.File,    // the items and their first homes, as CSV
+  retire: Bool,       // forget the saved items that ITEMS leaves out
 }
 
 data Night {
@@ -92,6 +93,14 @@ fn set_up(path: Path, files: Setup) -> Text {
 
   empty = Warehouse.new(site, Layout.new(Map(), Map()))
   store.change(path, if_missing: empty, (edit house) => {
+    // An export that was cut short mustn't wipe out the homes of the rest.
+    if not files.retire
+        and house.layout.items.keys().first_where(name => not items.has(name)) is some(name) {
+      fail Refusal {
+        message: "{files.items.text()} leaves out {name}. To retire what's left out, add --retire",
+      }
+    }
+
     before = copy house.layout
     house.restock(site, shelves, items)
     describe_restock(before, house.layout, items)

@@ -76,7 +76,10 @@ test "the layout is saved, in the file that's named" with scenarios {
 test "a second setup adds and retires items, but moves none" with scenarios {
   with_warehouse(() => {
     write_file("items.csv", "{item_header}tea,B,1,1,1,1,Green tea\nsoap,A,1,1,1,1,\n")
-    expect run_command(setup).stdout == """
+    expect run_command(setup)
+      == refused(1, "items.csv leaves out oil. To retire what's left out, add --retire")
+    expect homes_are("ABCD")
+    expect run_command("{setup} --retire").stdout == """
       Saved 2 items on 4 shelves: 1 new, 3 retired.
       Kept the saved home of 1 item listed on another shelf.
 
@@ -195,7 +198,7 @@ table Job | arguments: Str {
   learn   | "night jam.csv --date 1999-03-02"
   confirm | "night --made made.txt --date 1999-03-02"
   by_hand | "moved cup C jam B --date 1999-03-02"
-  restock | "setup site.json shelves.csv fewer.csv"
+  restock | "setup site.json shelves.csv fewer.csv --retire"
   look    | "layout"
 }
 
