@@ -5,7 +5,7 @@ import ./layout { Item, Load, Shelf, Step }
 import ./memory { Memory, Trace }
 import ./payback { Basis }
 import ./trial { Trial }
-import ./units { Name, Seconds }
+import ./units { Name }
 
 // An item that's in fewer of the sample's orders may be there by luck, so it's never the reason for
 // a move. It can still be moved out of another's way.
@@ -30,7 +30,7 @@ data Companion { bay: Size, orders: F64 }
 // A place for an item, and which of that bay's goods it would swap with, if any.
 data Place { bay: Size, partner: Size?, promise: F64 }
 
-data Candidate { steps: List<Step>, profit: Seconds }
+data Candidate { steps: List<Step>, profit: F64 }
 
 // Returns moves that would each repay their labor, with the most profitable first.
 pub fn candidates(basis: Basis, memory: Memory) -> List<List<Step>> {
@@ -83,7 +83,7 @@ fn Floor.try_places(self, mover: Good, trial: Trial) -> List<Candidate> {
     saved = trial.saving(steps)
     labor = basis.site.labor(basis.layout, steps)
     if basis.repays(saved, labor) {
-      profit = basis.daily(saved) * basis.payback_days - labor
+      profit = F64(basis.daily(saved)) * F64(basis.payback_days) - F64(labor)
       found.push(Candidate { steps, profit })
     }
   }

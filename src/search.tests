@@ -67,3 +67,16 @@ test "whichever of the chosen moves are made, every shelf keeps its limits" {
     }
   }
 }
+
+test "the longest walks, the slowest pace and the longest period don't overflow" {
+  var shelves = Map<Name, Shelf>()
+  shelves["near"] = shelf_at(0, 0, 0)
+  shelves["far"] = shelf_at(1, 10_000, 10_000)
+  var basis = basis_of(
+    Layout.new(shelves, Map.of_pairs([("tea", item_on("far"))])),
+    List.filled(9000, ["tea"]),
+  )
+  basis.site.effort.walk_seconds_per_m = 100
+  basis.payback_days = 36_500
+  expect basis.choose(search(basis), 10).size == 1
+}
