@@ -151,6 +151,13 @@ pub fn Layout.after(self, steps: [Step], date: Date) -> Layout {
     }
   }
 
+  // An item ends up where its last step takes it.
+  claim if succeeds {
+    every name, item in result.items {
+      if steps.last_where(step => step.item == name) is some(final) { item.home == final.to }
+    }
+  }
+
   var items = copy @items
   for step in steps {
     edit item = items.get(step.item) else fail Misfit.unknown_item(step.item)

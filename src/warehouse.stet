@@ -38,6 +38,14 @@ pub fn Warehouse.learn(edit self, lines: [OrderLine]) -> Intake {
 }
 
 pub fn Warehouse.propose(edit self, today: Date, payback_days: Days, most: MoveCount) -> Plan {
+  // The list is what `choose` allowed, for the saved layout and on the terms that were asked for.
+  claim last Basis.choose(judged, _, _) returned chosen
+    and chosen == result.choices
+    and identical(judged.layout, @layout)
+    and identical(judged.site, @site)
+    and judged.today == today
+    and judged.payback_days == payback_days
+
   memory = @history.memory
   orders_per_day = OrdersPerDay.from_float(memory.per_day(memory.orders), :half_even)
     else panic("a daily average is no more than the orders that were read")
@@ -70,6 +78,15 @@ pub fn Warehouse.confirm(edit self, number: Int, today: Date) -> Bool {
     every name: Name {
       (old @proposals)[number - 1].steps.any(step => step.item == name)
         or @layout.items.get(name) == (old @layout).items.get(name)
+    }
+  }
+
+  // Those items end up where the list said.
+  claim if succeeds and not (old @proposals)[number - 1].is_made {
+    every name, item in @layout.items {
+      if (old @proposals)[number - 1].steps.last_where(step => step.item == name) is some(final) {
+        item.home == final.to
+      }
     }
   }
 
