@@ -16,3 +16,27 @@
 4. Every move on the list repays its labor within the chosen period, on the sample.
 5. An item that was moved recently isn't asked to move again.
 6. No order and no move counts twice, and a run that fails or is cut off leaves nothing half saved.
+
+## Other rules
+- A move is a swap of two items, or one item going into a shelf's free room. Items aren't turned
+  round or stacked to fit.
+- A move that isn't reported is taken as not made, and may be listed again under the same number.
+  Numbers are never used for another move.
+- A move from an older list can still be confirmed, if its items are where that list found them and
+  it still fits. Otherwise the night is refused, and `moved` can say where the items really are.
+- A layout that breaks a limit is refused, even at the first `setup` or when staff report it.
+- An item's rest starts on the date of the run that confirms its move. Both items of a swap rest.
+- `setup` ignores the listed shelf of an item that it already knows, and says so. It refuses a file
+  that leaves out a known item, unless it's given `--retire`.
+- An order is known by its date and its number. Lines of an order that's been learned, and lines
+  older than the last day learned, are skipped with a note. So are unknown items.
+- An item is picked once in an order, whatever the quantity.
+- A date after today, in the machine's time zone, is refused. So is an order dated after `--date`.
+- Orders a day is a fading average over calendar days, up to the last day that had orders. Closed days
+  before that count as days with none. Nothing fades until later orders arrive.
+- An item has to be in five of the sample's orders to be the reason for a move.
+- The memory keeps an item's 24 commonest companions.
+- A move's printed saving is the lesser of what it saves by itself and after the moves above it.
+  Savings are rounded down, and labor up.
+- The exit code is 1 for input that's refused, and 2 for a wrong command line or a file that can't be
+  used. It's 3 if the work was saved but couldn't be printed, and the command can safely be run again.

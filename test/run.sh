@@ -1,6 +1,8 @@
 #!/bin/sh
-# Tests the output and exit codes of the built program, $PROGRAM. It runs in an empty folder.
+# Runs README.md's example through the built program, $PROGRAM. It starts in an empty folder.
 set -eu
+
+cp "$(dirname "$0")"/../example/* .
 
 # Runs a command, saves what it prints in the files out and err, and checks its exit code.
 expect_exit() {
@@ -20,6 +22,22 @@ expect_text() {
 
 expect_exit 2 "$PROGRAM" layout
 expect_text err 'run setup first'
+
+expect_exit 0 "$PROGRAM" setup site.json shelves.csv items.csv
+expect_exit 0 "$PROGRAM" night orders-01-04.csv --moves 3 --date 2027-01-04
+expect_text out '▄█▄█▄ ▄█'
+expect_text out 'Take K103 (Masking tape) from C4-3 to C1-2'
+expect_exit 0 "$PROGRAM" layout
+expect_text out 'K103,C4-3,'
+
+expect_exit 0 "$PROGRAM" night orders-01-05.csv --made made.txt --date 2027-01-05
+expect_text err 'learned 70 orders and confirmed 2 moves'
+expect_exit 0 "$PROGRAM" night --format html
+expect_text out '<h2>#3  B4-3 ↔ A1-3</h2>'
+expect_exit 0 "$PROGRAM" moved K107 A1-3 K130 B4-3
+expect_exit 0 "$PROGRAM" layout
+expect_text out 'K103,C1-2,'
+expect_text out 'K107,A1-3,'
 
 expect_exit 0 "$PROGRAM" --help
 expect_text out usage
