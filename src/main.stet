@@ -12,7 +12,7 @@ import ./sheet { Format, Sheet }
 import ./site { Days }
 import ./store { Unusable }
 import ./units { Name }
-import ./warehouse { UnknownMove, Warehouse }
+import ./warehouse { TooEarly, UnknownMove, Warehouse }
 
 // Learns which goods are picked together, and proposes shelf moves that repay their labor.
 data Options {
@@ -64,6 +64,7 @@ fn main() -> u8 {
     return match failure {
       Refusal(refusal) => report(1, refusal.message)
       Misfit(misfit) => report(1, misfit.message())
+      TooEarly(early) => report(1, early.message())
       Unusable(:not_set_up) => report(2, "there's no saved warehouse here, so run setup first")
       Unusable(:damaged) => report(2, "the data file is damaged, or isn't this program's")
       zone.UnknownZone(error) => report(2, "{error}")
@@ -152,6 +153,7 @@ fn confirm_all(edit house: Warehouse, made: [Int], today: Date) -> Int {
       reason = match failure {
         UnknownMove(_) => "it was never listed"
         Misfit(misfit) => misfit.message()
+        TooEarly(early) => early.message()
       }
 
       fail Refusal { message: "move {number} can't be confirmed: {reason}" }

@@ -194,6 +194,17 @@ test "moves that staff chose are recorded if they fit, and then rest" with scena
   })
 }
 
+test "an early date on a reported move can't end an earlier move's rest" with scenarios {
+  with_warehouse(() => {
+    _ = run_command(first_night)
+    expect run_command("moved tea C jam D --date 1999-03-02").exit_code == 0
+    expect run_command("moved tea D jam C --date 1990-01-01")
+      == refused(1, "the date is before tea was last moved, on 1999-03-02")
+    expect run_command("night --date 1999-03-03").stdout.contains("No move was found")
+    expect homes_are("ABDC")
+  })
+}
+
 table Job | arguments: Str {
   learn   | "night jam.csv --date 1999-03-02"
   confirm | "night --made made.txt --date 1999-03-02"

@@ -19,6 +19,16 @@ pub type Warehouse {
 }
   // Learning and proposing never change the layout.
   claim every method except [confirm, record_moves, restock] { identical(@layout, old @layout) }
+  // Whatever date is given, a rest that has begun isn't cut short.
+  claim every method { keeps_rests(old @layout, @layout) }
+
+spec fn keeps_rests(before: Layout, after: Layout) -> Bool {
+  every name, item in after.items {
+    if before.items.get(name) is some(known) and known.moved_on is some(began) {
+      item.moved_on is some(date) and date >= began
+    }
+  }
+}
 
 pub Warehouse is Bytes { is_saved = true }
 
@@ -28,6 +38,15 @@ pub data Proposal { steps: List<Step>, is_made: Bool = false }
 pub data Plan { basis: Basis, choices: List<Choice>, numbers: List<Int> }
 
 pub data UnknownMove {}
+
+// What shows that a move's date is wrong. Such a date would end its items' rest too soon.
+pub type TooEarly = moved(item: Name, on: Date)
+
+pub fn TooEarly.message(self) -> Text {
+  match self {
+    :moved(item, date) => "the date is before {item} was last moved, on {date}"
+  }
+}
 
 pub fn Warehouse.new(take site: Site, take layout: Layout) -> Warehouse {
   Warehouse { site, layout }
@@ -99,7 +118,11 @@ pub fn Warehouse.confirm(edit self, number: Int, today: Date) -> Bool {
   if proposal.is_made { return false }
 
   is_news = not proposal.steps.all(step => @layout.items.get(step.item)?.home == step.to)
-  if is_news { @layout = @layout.after(proposal.steps, today) }
+  if is_news {
+    check_last_moves(@layout, proposal.steps, today)
+    @layout = @layout.after(proposal.steps, today)
+  }
+
   @proposals[number - 1].is_made = true
   is_news
 }
@@ -117,8 +140,23 @@ pub fn Warehouse.record_moves(edit self, homes: Map<Name, Name>, today: Date) ->
     if item.home != to { steps.push(Step { item: name, from: item.home, to }) }
   }
 
+  check_last_moves(@layout, steps, today)
   @layout = @layout.after(steps, today)
   steps
+}
+
+fn check_last_moves(layout: Layout, steps: [Step], date: Date) {
+  claim succeeds == every step in steps { not has_moved_since(layout, step.item, date) }
+
+  for step in steps {
+    if layout.items.get(step.item) is some(item) and item.moved_on is some(last) and date < last {
+      fail TooEarly.moved(step.item, last)
+    }
+  }
+}
+
+spec fn has_moved_since(layout: Layout, name: Name, date: Date) -> Bool {
+  layout.items.get(name) is some(item) and item.moved_on is some(last) and last > date
 }
 
 // Takes up new settings, shelves and items. An item that's already known stays where it is.

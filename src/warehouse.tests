@@ -74,3 +74,14 @@ test "restocking adds, resizes and retires items, but moves none" {
   expect house.layout == one_aisle([("tea", item_on("D", 50)), ("soap", item_on("A"))])
   expect house.confirm(1, day(1)) fails Misfit.unknown_item("oil")
 }
+
+test "an item can move again on the day of its last move, but not before it" {
+  var house = full_aisle()
+  _ = house.night(0, "tea")
+  _ = house.record_moves(Map.of_pairs([("oil", "B"), ("cup", "A")]), day(5))
+  back: Map<Name, Name> = Map.of_pairs([("oil", "A"), ("cup", "B")])
+  expect house.record_moves(back, day(4)) fails TooEarly.moved("oil", day(5))
+  expect house.record_moves(back, day(5)).size == 2
+  expect house.confirm(1, day(4)) fails TooEarly.moved("oil", day(5))
+  expect house.confirm(1, day(5))
+}
