@@ -26,7 +26,9 @@
   it still fits. Otherwise the night is refused, and `moved` can say where the items really are.
 - A layout that breaks a limit is refused, even at the first `setup` or when staff report it.
 - An item's rest starts on the date of the run that confirms its move. Both items of a swap rest.
-- A move is refused if it's dated before the last recorded move of one of its items.
+- A move is refused if it's dated before the last recorded move of one of its items. A move that's
+  confirmed by number is also refused if it's dated before the latest list that had it, or before the
+  last day whose orders were learned. A move that was known already is never refused for its date.
 - `setup` ignores the listed shelf of an item that it already knows, and says so. It refuses a file
   that leaves out a known item, unless it's given `--retire`.
 - An order is known by its date and its number. Lines of an order that's been learned, and lines

@@ -205,6 +205,40 @@ test "an early date on a reported move can't end an earlier move's rest" with sc
   })
 }
 
+test "an early date on a confirmed move can't cut its rest short" with scenarios {
+  with_warehouse(() => {
+    _ = run_command(first_night)
+    reason = "the date is before it was last listed, on 1999-03-01"
+    expect run_command("night --made made.txt --date 1990-01-01")
+      == refused(1, "move 1 can't be confirmed: {reason}")
+    expect homes_are("ABCD")
+  })
+}
+
+test "a list with an early date doesn't let its moves have one" with scenarios {
+  with_warehouse(() => {
+    write_file("jam.csv", orders_for("jam", "1999-03-01"))
+    write_file("made.txt", "2\n")
+    expect run_command("{first_night} jam.csv --moves 1").stdout.count("#") == 1
+    expect run_command("night --date 1990-01-01 --format plain").stdout.contains("#2")
+    reason = "the date is before the last orders that were learned, on 1999-03-01"
+    expect run_command("night --made made.txt --date 1990-01-02")
+      == refused(1, "move 2 can't be confirmed: {reason}")
+  })
+}
+
+// The data file after `first_night`, from before a proposal had its list's date.
+const undated_list: [u8] = embed "undated_list.data"
+
+test "an older data file is still read, and its orders rule out an early date" with scenarios {
+  with_files(() => {
+    write_file("warehouse.data", undated_list)
+    expect run_command("night --made made.txt --date 1999-02-28").exit_code == 1
+    expect run_command("night --made made.txt --date 1999-03-01").exit_code == 0
+    expect homes_are("DBCA")
+  })
+}
+
 table Job | arguments: Str {
   learn   | "night jam.csv --date 1999-03-02"
   confirm | "night --made made.txt --date 1999-03-02"

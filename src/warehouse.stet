@@ -32,7 +32,11 @@ spec fn keeps_rests(before: Layout, after: Layout) -> Bool {
 
 pub Warehouse is Bytes { is_saved = true }
 
-pub data Proposal { steps: List<Step>, is_made: Bool = false }
+pub data Proposal {
+  steps: List<Step>,
+  is_made: Bool = false,
+  listed_on: Date? = none,  // The latest list that had it. Older data files don't say.
+}
 
 // Tonight's list. `numbers` has the number of each of the `choices`.
 pub data Plan { basis: Basis, choices: List<Choice>, numbers: List<Int> }
@@ -40,11 +44,13 @@ pub data Plan { basis: Basis, choices: List<Choice>, numbers: List<Int> }
 pub data UnknownMove {}
 
 // What shows that a move's date is wrong. Such a date would end its items' rest too soon.
-pub type TooEarly = moved(item: Name, on: Date)
+pub type TooEarly = moved(item: Name, on: Date) | listed(on: Date) | learned(up_to: Date)
 
 pub fn TooEarly.message(self) -> Text {
   match self {
     :moved(item, date) => "the date is before {item} was last moved, on {date}"
+    :listed(date) => "the date is before it was last listed, on {date}"
+    :learned(date) => "the date is before the last orders that were learned, on {date}"
   }
 }
 
@@ -73,20 +79,26 @@ pub fn Warehouse.propose(edit self, today: Date, payback_days: Days, most: MoveC
 
   choices = basis.choose(search.candidates(basis, memory), most)
   var numbers = List<Int>()
-  for choice in choices { numbers.push(@number_for(choice.steps)) }
+  for choice in choices { numbers.push(@number_for(choice.steps, today)) }
   Plan { basis, choices, numbers }
 }
 
 // A move that's listed again keeps its number.
-fn Warehouse.number_for(edit self, steps: [Step]) -> Int {
+fn Warehouse.number_for(edit self, steps: [Step], today: Date) -> Int {
   waiting = @proposals.find_where(proposal => {
     not proposal.is_made and (proposal.steps == steps or proposal.steps.reversed() == steps)
   })
 
-  if waiting is some(at) { return at + 1 }
-  @proposals.push(Proposal { steps: copy steps })
+  if waiting is some(at) {
+    if not is_later(@proposals[at].listed_on, today) { @proposals[at].listed_on = today }
+    return at + 1
+  }
+
+  @proposals.push(Proposal { steps: copy steps, listed_on: today })
   @proposals.size
 }
+
+fn is_later(known: Date?, date: Date) -> Bool { known is some(then) and then > date }
 
 // Records that a listed move was made, and returns false if that was known already.
 pub fn Warehouse.confirm(edit self, number: Int, today: Date) -> Bool {
@@ -109,6 +121,15 @@ pub fn Warehouse.confirm(edit self, number: Int, today: Date) -> Bool {
     }
   }
 
+  // Their rest can't begin before they were asked to move, or before orders that are known.
+  claim if succeeds and not identical(@layout, old @layout) {
+    if (old @proposals)[number - 1].listed_on is some(listed) { listed <= today }
+  }
+
+  claim if succeeds and not identical(@layout, old @layout) {
+    if @history.last_day is some(last_day) { last_day <= today }
+  }
+
   // A move is carried out once at most.
   claim if succeeds { @proposals[number - 1].is_made }
   claim if succeeds and (old @proposals)[number - 1].is_made { identical(self, old self) }
@@ -119,6 +140,10 @@ pub fn Warehouse.confirm(edit self, number: Int, today: Date) -> Bool {
 
   is_news = not proposal.steps.all(step => @layout.items.get(step.item)?.home == step.to)
   if is_news {
+    if proposal.listed_on is some(date) and today < date { fail TooEarly.listed(date) }
+
+    // The list may have been given an early date too, but it can't be older than its orders.
+    if @history.last_day is some(date) and today < date { fail TooEarly.learned(date) }
     check_last_moves(@layout, proposal.steps, today)
     @layout = @layout.after(proposal.steps, today)
   }

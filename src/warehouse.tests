@@ -85,3 +85,14 @@ test "an item can move again on the day of its last move, but not before it" {
   expect house.confirm(1, day(4)) fails TooEarly.moved("oil", day(5))
   expect house.confirm(1, day(5))
 }
+
+test "a move can be confirmed on the day of its latest list, but not before it" {
+  var house = full_aisle()
+  _ = house.night(0, "tea")
+  for number in [9, 4] { expect house.propose(day(number), 30, 10).numbers == [1] }
+  expect house.confirm(1, day(each(-9999, 0, 8))) fails TooEarly.listed(day(9))
+  expect house.confirm(1, day(9))
+
+  // A night that's run again changes nothing, so its date doesn't matter.
+  expect not house.confirm(1, day(0))
+}

@@ -30,6 +30,9 @@ expect_text out 'Take K103 (Masking tape) from C4-3 to C1-2'
 expect_exit 0 "$PROGRAM" layout
 expect_text out 'K103,C4-3,'
 
+expect_exit 1 "$PROGRAM" night --made made.txt --date 2020-01-01
+expect_text err 'before it was last listed, on 2027-01-04'
+
 expect_exit 0 "$PROGRAM" night orders-01-05.csv --made made.txt --date 2027-01-05
 expect_text err 'learned 70 orders and confirmed 2 moves'
 expect_exit 0 "$PROGRAM" night --format html
