@@ -136,27 +136,11 @@ pub fn Layout.new(take shelves: Map<Name, Shelf>, take items: Map<Name, Item>) -
 // two halves of a swap make room for each other.
 pub fn Layout.after(self, steps: [Step], date: Date) -> Layout {
   claim if succeeds { identical(result.shelves, @shelves) }
-
-  // No item appears or disappears, and those that no step names stay just as they were.
   claim if succeeds {
-    every name: Name {
-      result.items.has(name) == @items.has(name)
-        and (steps.any(step => step.item == name) or result.items.get(name) == @items.get(name))
-    }
+    every step in steps { @items.has(step.item) }
   }
 
-  claim if succeeds {
-    every step in steps {
-      result.items.get(step.item) is some(item) and item.moved_on == date
-    }
-  }
-
-  // An item ends up where its last step takes it.
-  claim if succeeds {
-    every name, item in result.items {
-      if steps.last_where(step => step.item == name) is some(final) { item.home == final.to }
-    }
-  }
+  claim if succeeds { is_outcome(self, steps, date, result) }
 
   var items = copy @items
   for step in steps {
@@ -167,4 +151,17 @@ pub fn Layout.after(self, steps: [Step], date: Date) -> Layout {
   }
 
   Layout.new(copy @shelves, items)
+}
+
+// No item appears or disappears. One that a step names ends up where its last step takes it, and
+// starts to rest. Nothing else about any item changes.
+pub spec fn is_outcome(before: Layout, steps: [Step], date: Date, after: Layout) -> Bool {
+  every name: Name {
+    if before.items.get(name) is some(item)
+        and steps.last_where(step => step.item == name) is some(final) {
+      after.items.get(name) == Item { ..item, home: final.to, moved_on: date }
+    } else {
+      after.items.get(name) == before.items.get(name)
+    }
+  }
 }

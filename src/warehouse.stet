@@ -2,7 +2,7 @@
 import bytes { Bytes }
 import time { Date }
 import ./history { History, Intake, OrderLine }
-import ./layout { Item, Layout, Shelf, Step }
+import ./layout { Item, Layout, Misfit, Shelf, Step, is_outcome }
 import ./payback { Basis, Choice, MoveCount, OrdersPerDay }
 import ./search
 import ./site { Days, Site }
@@ -112,6 +112,14 @@ pub fn Warehouse.confirm(edit self, number: Int, today: Date) -> Bool {
     }
   }
 
+  // If it's news, they start to rest today, and keep their size and weight. If not, none changes.
+  claim if succeeds and result {
+    is_outcome(old @layout, (old @proposals)[number - 1].steps, today, @layout)
+  }
+
+  claim if succeeds and not result { identical(@layout, old @layout) }
+  claim identical(@layout.shelves, (old @layout).shelves)
+
   // Those items end up where the list said.
   claim if succeeds and not (old @proposals)[number - 1].is_made {
     every name, item in @layout.items {
@@ -159,14 +167,43 @@ pub fn Warehouse.record_moves(edit self, homes: Map<Name, Name>, today: Date) ->
     homes.has(name) or @layout.items.get(name) == (old @layout).items.get(name)
   }
 
+  claim identical(@layout.shelves, (old @layout).shelves)
+
+  // Each item ends up where it was reported, and starts to rest unless it was there already.
+  claim if succeeds {
+    every name, home in homes {
+      (old @layout).items.get(name) is some(item)
+        and @layout.items.get(name)
+          == if item.home == home { item } else { Item { ..item, home, moved_on: today } }
+    }
+  }
+
+  steps = steps_to(@layout, homes)
+  check_last_moves(@layout, steps, today)
+  @layout = @layout.after(steps, today)
+  steps
+}
+
+fn steps_to(layout: Layout, homes: Map<Name, Name>) -> List<Step> {
+  claim if succeeds {
+    every step in result {
+      homes.get(step.item) == step.to and layout.items.get(step.item)?.home != step.to
+    }
+  }
+
+  claim if succeeds {
+    every name, home in homes {
+      layout.items.get(name) is some(item)
+        and (item.home == home or result.any(step => step.item == name))
+    }
+  }
+
   var steps = List<Step>()
   for name, to in homes {
-    item = @layout.items.get(name) else fail layout.Misfit.unknown_item(name)
+    item = layout.items.get(name) else fail Misfit.unknown_item(name)
     if item.home != to { steps.push(Step { item: name, from: item.home, to }) }
   }
 
-  check_last_moves(@layout, steps, today)
-  @layout = @layout.after(steps, today)
   steps
 }
 
@@ -195,6 +232,24 @@ pub fn Warehouse.restock(
   claim every name, item in @layout.items {
     if (old @layout).items.get(name) is some(known) {
       item.home == known.home and item.moved_on == known.moved_on
+    }
+  }
+
+  // The limits that are kept from now on are those that were given.
+  claim if succeeds {
+    identical(@site, old site) and identical(@layout.shelves, old shelves)
+  }
+
+  claim if succeeds {
+    every name, _ in @layout.items { listed.has(name) }
+  }
+
+  claim if succeeds {
+    every name, given in listed {
+      @layout.items.get(name) is some(item)
+        and item.size == given.size
+        and item.weight == given.weight
+        and ((old @layout).items.has(name) or item == given)
     }
   }
 

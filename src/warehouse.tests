@@ -1,5 +1,4 @@
 import ./fixtures { day, item_on, one_aisle, plain_site, swap_of }
-import ./layout { Misfit }
 
 fn full_aisle() -> Warehouse {
   items: List<(Name, Item)> = [
