@@ -15,12 +15,25 @@ pub data Sheet { title: Text, moves: List<Move>, closing: List<Text> }
 pub data Move { headline: Text, instructions: List<Text>, saving: Text, cost: Text }
 
 pub fn Sheet.new(plan: Plan) -> Sheet {
+  claim result.moves.size == plan.choices.size
+  claim every at, move in result.moves { shows(move, plan.numbers[at], plan.choices[at].steps) }
+
   var moves = List<Move>()
   for at, choice in plan.choices {
     moves.push(describe_move(plan.basis, plan.numbers[at], choice))
   }
 
   Sheet { title: "Shelf moves for {plan.basis.today}", moves, closing: closing_lines(plan) }
+}
+
+// A move is headed by its own number, and has a line for each step that says what goes where.
+spec fn shows(move: Move, number: Int, steps: [Step]) -> Bool {
+  move.headline.starts_with("#{number} ")
+    and move.instructions.size == steps.size
+    and every at, step in steps {
+      move.instructions[at].starts_with("Take {step.item} ")
+        and move.instructions[at].ends_with(" from {step.from} to {step.to}")
+    }
 }
 
 pub fn Sheet.render(self, format: Format) -> Text {
@@ -78,6 +91,8 @@ fn paragraphs(lines: [Text]) -> List<Html> {
 }
 
 fn describe_move(basis: Basis, number: Int, choice: Choice) -> Move {
+  claim shows(result, number, choice.steps)
+
   first = choice.steps[0]
   arrow = if choice.steps.size == 1 { "→" } else { "↔" }
   days = max(basis.days_to_repay(choice), 1).with_noun("day", "days")

@@ -21,12 +21,22 @@ pub type Warehouse {
   claim every method except [confirm, record_moves, restock] { identical(@layout, old @layout) }
   // Whatever date is given, a rest that has begun isn't cut short.
   claim every method { keeps_rests(old @layout, @layout) }
+  // A number keeps its move for good, and a move that was made is never open again.
+  claim every method { keeps_numbers(old @proposals, @proposals) }
 
 spec fn keeps_rests(before: Layout, after: Layout) -> Bool {
   every name, item in after.items {
     if before.items.get(name) is some(known) and known.moved_on is some(began) {
       item.moved_on is some(date) and date >= began
     }
+  }
+}
+
+spec fn keeps_numbers(before: [Proposal], after: [Proposal]) -> Bool {
+  after.size >= before.size and every at, proposal in before {
+    after[at].steps == proposal.steps
+      and (after[at].is_made or not proposal.is_made)
+      and if proposal.listed_on is some(then) { after[at].listed_on is some(now) and now >= then }
   }
 }
 
@@ -71,6 +81,12 @@ pub fn Warehouse.propose(edit self, today: Date, payback_days: Days, most: MoveC
     and judged.today == today
     and judged.payback_days == payback_days
 
+  // Each number on the list stands for the move that's beside it, which is waiting to be confirmed.
+  claim result.numbers.size == result.choices.size
+  claim every at, number in result.numbers {
+    is_listed(@proposals, number, result.choices[at].steps, today)
+  }
+
   memory = @history.memory
   orders_per_day = OrdersPerDay.from_float(memory.per_day(memory.orders), :half_even)
     else panic("a daily average is no more than the orders that were read")
@@ -83,8 +99,20 @@ pub fn Warehouse.propose(edit self, today: Date, payback_days: Days, most: MoveC
   Plan { basis, choices, numbers }
 }
 
+// Either half of a swap may come first.
+spec fn is_listed(proposals: [Proposal], number: Int, steps: [Step], date: Date) -> Bool {
+  proposals.get(number - 1) is some(proposal)
+    and not proposal.is_made
+    and (proposal.steps == steps or proposal.steps.reversed() == steps)
+    and proposal.listed_on is some(latest)
+    and latest >= date
+}
+
 // A move that's listed again keeps its number.
 fn Warehouse.number_for(edit self, steps: [Step], today: Date) -> Int {
+  claim is_listed(@proposals, result, steps, today)
+  claim every at, proposal in old @proposals { @proposals[at].is_made == proposal.is_made }
+
   waiting = @proposals.find_where(proposal => {
     not proposal.is_made and (proposal.steps == steps or proposal.steps.reversed() == steps)
   })
