@@ -3,8 +3,8 @@ import random
 import time { Date }
 import ./aisles { AisleMap, Spot }
 import ./layout { Dimensions, Item, Layout, Level, Load, Shelf, Step }
-import ./memory { Order }
-import ./payback { Basis, OrdersPerDay }
+import ./memory { Order, OrdersPerDay }
+import ./payback { Basis }
 import ./site { Site }
 import ./units { Centimeters, Coordinate, Kilograms, Length, Meters, Name, Weight }
 

@@ -4,6 +4,8 @@ import ./units { Name }
 // The items of one order, each named once.
 pub type Order = List<Name>
 
+pub type OrdersPerDay = Decimal(2)
+
 // Without these, the memory would grow with the square of the number of items.
 const companions_kept = 24
 const faintest_trace = 0.01
@@ -18,6 +20,11 @@ pub data Companion { item: Name, orders: F64 }
 
 pub fn Memory.per_day(self, count: F64) -> F64 {
   if @days == 0.0 { 0.0 } else { count / @days }
+}
+
+pub fn Memory.orders_per_day(self) -> OrdersPerDay {
+  OrdersPerDay.from_float(@per_day(@orders), :half_even)
+    else panic("a daily average is no more than the orders that were read")
 }
 
 // Lets some days go by. Each counts toward the averages, whether or not it had orders.

@@ -1,11 +1,10 @@
 // Decides which moves go on the list. The search only suggests them, so it can't break these rules.
 import time { Date }
 import ./layout { Item, Layout, Step }
-import ./memory { Order }
+import ./memory { Order, OrdersPerDay }
 import ./site { Days, Site }
 import ./units { Seconds }
 
-pub type OrdersPerDay = Decimal(2)
 pub type MoveCount = Int where it >= 1
 
 // All that tonight's moves are judged by.

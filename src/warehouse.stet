@@ -3,7 +3,7 @@ import bytes { Bytes }
 import time { Date }
 import ./history { History, Intake, OrderLine }
 import ./layout { Item, Layout, Misfit, Shelf, Step, is_outcome }
-import ./payback { Basis, Choice, MoveCount, OrdersPerDay }
+import ./payback { Basis, Choice, MoveCount }
 import ./search
 import ./site { Days, Site }
 import ./units { Name }
@@ -73,13 +73,18 @@ pub fn Warehouse.learn(edit self, lines: [OrderLine]) -> Intake {
 }
 
 pub fn Warehouse.propose(edit self, today: Date, payback_days: Days, most: MoveCount) -> Plan {
-  // The list is what `choose` allowed, for the saved layout and on the terms that were asked for.
-  claim last Basis.choose(judged, _, _) returned chosen
+  // The list is what `choose` allowed, on the basis that's printed with it.
+  claim last Basis.choose(judged, _, limit) returned chosen
     and chosen == result.choices
-    and identical(judged.layout, @layout)
-    and identical(judged.site, @site)
-    and judged.today == today
-    and judged.payback_days == payback_days
+    and identical(judged, result.basis)
+    and limit == most
+
+  // That basis is what's saved, on the terms that were asked for.
+  claim identical(result.basis.layout, @layout) and identical(result.basis.site, @site)
+  claim result.basis.sample == @history.sample.entries.map(entry => entry.order)
+  claim result.basis.orders_per_day == @history.memory.orders_per_day()
+  claim result.basis.today == today and result.basis.payback_days == payback_days
+  claim identical(@history, old @history)
 
   // Each number on the list stands for the move that's beside it, which is waiting to be confirmed.
   claim result.numbers.size == result.choices.size
@@ -88,8 +93,7 @@ pub fn Warehouse.propose(edit self, today: Date, payback_days: Days, most: MoveC
   }
 
   memory = @history.memory
-  orders_per_day = OrdersPerDay.from_float(memory.per_day(memory.orders), :half_even)
-    else panic("a daily average is no more than the orders that were read")
+  orders_per_day = memory.orders_per_day()
   sample = @history.sample.orders()
   basis = Basis { site: @site, layout: @layout, sample, orders_per_day, today, payback_days }
 
