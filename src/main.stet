@@ -58,6 +58,13 @@ data Output { text: Text, notes: List<Text> = [] }
 // Why a command changed nothing.
 data Refusal { message: Text }
 
+// Only `store.change` writes a file, and each way of changing the layout has just one command.
+claim never uses files except [files.read, store.change]
+claim never uses Warehouse.new except [set_up]
+claim never uses Warehouse.restock except [set_up]
+claim never uses Warehouse.confirm except [run_night]
+claim never uses Warehouse.record_moves except [record_moves]
+
 fn main() -> u8 {
   options = cli.read<Options>("shelf-moves") catch e { return cli.report(e) }
   output = run(options) catch failure {
@@ -127,6 +134,17 @@ fn run_night(path: Path, night: Night) -> Output {
   claim Warehouse.restock never called and Warehouse.record_moves never called
   claim if night.made is none { Warehouse.confirm never called }
 
+  // The numbers are those in that file, and the date is the one that was asked for.
+  claim before work_night(_, asked, made, _, today) {
+    asked.payback_days == night.payback_days
+      and asked.moves == night.moves
+      and date_or_today(night.date) returned today
+      and if night.made is none { made.is_empty() } else { formats.read_move_numbers returned made }
+  }
+
+  claim never uses Warehouse.confirm except [work_night]
+  claim never uses Warehouse.propose except [work_night]
+
   today = date_or_today(night.date)
   var lines = List<OrderLine>(), made = List<Int>()
   for file in night.orders {
@@ -138,15 +156,63 @@ fn run_night(path: Path, night: Night) -> Output {
   }
 
   store.change(path, if_missing: none, (edit house) => {
-    confirmed = confirm_all(edit house, made, today)
-    intake = house.learn(lines)
-    plan = house.propose(today, night.payback_days, night.moves)
-    Output { text: Sheet.new(plan).render(night.format), notes: describe_night(confirmed, intake) }
+    work_night(edit house, night, made, lines, today)
   })
+}
+
+fn work_night(
+  edit house: Warehouse,
+  night: Night,
+  made: [Int],
+  lines: [OrderLine],
+  today: Date,
+) -> Output {
+  // It confirms the numbers that it was given, all of them and no others, before it lists any.
+  claim before Warehouse.confirm(_, number, date) {
+    made.has(number) and date == today and not Warehouse.propose called
+  }
+
+  claim before Warehouse.propose(current, _, _, _) {
+    every number in made { current.is_made(number) }
+  }
+
+  // It lists moves once it has learned the orders, and on the terms that were asked for.
+  claim before Warehouse.propose(_, date, payback_days, most) {
+    Warehouse.learn(_, lines) returned _
+      and date == today
+      and payback_days == night.payback_days
+      and most == night.moves
+  }
+
+  // What's printed is that list, and nothing changes after it's made.
+  claim before Sheet.new(plan) {
+    last Warehouse.propose returned listed and identical(plan, listed)
+  }
+
+  claim if succeeds {
+    any Warehouse.propose(left, _, _, _) returned _ { identical(left, house) }
+  }
+
+  claim Warehouse.propose.calls.size <= 1
+  claim if succeeds {
+    last Sheet.new returned sheet
+      and last Sheet.render(shown, _) returned text
+      and shown == sheet
+      and text == result.text
+  }
+
+  confirmed = confirm_all(edit house, made, today)
+  intake = house.learn(lines)
+  plan = house.propose(today, night.payback_days, night.moves)
+  Output { text: Sheet.new(plan).render(night.format), notes: describe_night(confirmed, intake) }
 }
 
 // Returns how many of the moves were news.
 fn confirm_all(edit house: Warehouse, made: [Int], today: Date) -> Int {
+  claim if succeeds {
+    every number in made { house.is_made(number) }
+  }
+
   var confirmed = 0
   for number in made {
     is_news = house.confirm(number, today) catch failure {
@@ -182,6 +248,14 @@ fn describe_night(confirmed: Int, intake: Intake) -> List<Text> {
 }
 
 fn record_moves(path: Path, moved: Moved) -> Text {
+  claim before Warehouse.record_moves(_, homes, date) {
+    date_or_today(moved.date) returned date and every name, home in homes {
+      any at in 0..moved.homes.size / 2 {
+        moved.homes[2 * at] == name and moved.homes[2 * at + 1] == home
+      }
+    }
+  }
+
   date = date_or_today(moved.date)
   var homes = Map<Name, Name>()
   for pair in moved.homes.chunks(2) {
@@ -196,6 +270,8 @@ fn record_moves(path: Path, moved: Moved) -> Text {
 
 // A date in the future would end every item's rest early.
 fn date_or_today(given: Date?) -> Date {
+  claim if succeeds and given is some(asked) { result == asked }
+
   today = zone.local(system.time_zone()).to_local(Clock.now()).date
   date = given else today
   if date > today { fail Refusal { message: "{date} is after today, {today}" } }

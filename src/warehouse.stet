@@ -68,6 +68,10 @@ pub fn Warehouse.new(take site: Site, take layout: Layout) -> Warehouse {
   Warehouse { site, layout }
 }
 
+pub spec fn Warehouse.is_made(self, number: Int) -> Bool {
+  @proposals.get(number - 1) is some(proposal) and proposal.is_made
+}
+
 pub fn Warehouse.learn(edit self, lines: [OrderLine]) -> Intake {
   @history.learn(lines, @layout, @site)
 }
