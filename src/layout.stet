@@ -51,6 +51,20 @@ spec fn weight_on(items: [Item], shelf: Name) -> Int {
   items.sum(item => if item.home == shelf { item.weight.units } else { 0 })
 }
 
+spec fn keeps_limits(shelves: Map<Name, Shelf>, items: [Item]) -> Bool {
+  (every item in items {
+    shelves.get(item.home) is some(shelf) and clears(item, shelf)
+  })
+    and every name, shelf in shelves {
+      width_on(items, name) <= shelf.size.width.units
+        and weight_on(items, name) <= shelf.max_weight.units
+    }
+}
+
+spec fn clears(item: Item, shelf: Shelf) -> Bool {
+  item.size.height <= shelf.size.height and item.size.depth <= shelf.size.depth
+}
+
 // A saved layout comes back through `Layout.new`. Testing the claims as they're written would take
 // a pass over the items for each shelf.
 pub data SavedLayout { shelves: Map<Name, Shelf>, items: Map<Name, Item> }
@@ -102,6 +116,8 @@ pub fn Layout.new(take shelves: Map<Name, Shelf>, take items: Map<Name, Item>) -
     identical(result.shelves, old shelves) and identical(result.items, old items)
   }
 
+  claim if keeps_limits(old shelves, (old items).values()) { succeeds }
+
   listed = items.values()
   var loads = Map<Name, Load>()
   for at, item in listed {
@@ -142,8 +158,34 @@ pub fn Layout.after(self, steps: [Step], date: Date) -> Layout {
 
   claim if succeeds { is_outcome(self, steps, date, result) }
 
+  // A move that fits is never refused.
+  claim if @fits(steps) { succeeds }
+  claim if succeeds and names_items_once(steps) { @fits(steps) }
+  claim if succeeds {
+    every name: Name {
+      width_on(result.items.values(), name) == @width_after(steps, name)
+        and weight_on(result.items.values(), name) == @weight_after(steps, name)
+    }
+  }
+
   var items = copy @items
-  for step in steps {
+  for at, step in steps {
+    invariant every name: Name { items.get(name) == item_after(self, steps[..at], date, name) }
+    invariant every done in steps[..at] { @items.has(done.item) }
+    invariant if names_items_once(steps) {
+      every done in steps[..at] {
+        @items.get(done.item) is some(item) and item.home == done.from
+      }
+    }
+
+    invariant every name: Name {
+      width_on(items.values(), name) == @width_after(steps[..at], name)
+    }
+
+    invariant every name: Name {
+      weight_on(items.values(), name) == @weight_after(steps[..at], name)
+    }
+
     edit item = items.get(step.item) else fail Misfit.unknown_item(step.item)
     if item.home != step.from { fail Misfit.elsewhere(step, item.home) }
     item.home = step.to
@@ -157,11 +199,62 @@ pub fn Layout.after(self, steps: [Step], date: Date) -> Layout {
 // starts to rest. Nothing else about any item changes.
 pub spec fn is_outcome(before: Layout, steps: [Step], date: Date, after: Layout) -> Bool {
   every name: Name {
-    if before.items.get(name) is some(item)
-        and steps.last_where(step => step.item == name) is some(final) {
-      after.items.get(name) == Item { ..item, home: final.to, moved_on: date }
-    } else {
-      after.items.get(name) == before.items.get(name)
-    }
+    after.items.get(name) == item_after(before, steps, date, name)
   }
+}
+
+spec fn item_after(layout: Layout, steps: [Step], date: Date, name: Name) -> Item? {
+  item = try layout.items.get(name)
+  final = steps.last_where(step => step.item == name) else return item
+  Item { ..item, home: final.to, moved_on: date }
+}
+
+pub fn Layout.can_make(self, steps: [Step], date: Date) -> Bool {
+  claim result == @fits(steps)
+
+  for at, step in steps {
+    if steps[..at].any(other => other.item == step.item) { return false }
+  }
+
+  _ = @after(steps, date) catch _ { return false }
+  true
+}
+
+// Each item is where its step starts, and the shelf that it goes to can take it, along with what
+// stays there and whatever else arrives.
+pub spec fn Layout.fits(self, steps: [Step]) -> Bool {
+  names_items_once(steps) and every step in steps {
+    @items.get(step.item) is some(item)
+      and item.home == step.from
+      and @shelves.get(step.to) is some(shelf)
+      and clears(item, shelf)
+      and @width_after(steps, step.to) <= shelf.size.width.units
+      and @weight_after(steps, step.to) <= shelf.max_weight.units
+  }
+}
+
+spec fn names_items_once(steps: [Step]) -> Bool {
+  every at, step in steps {
+    every other in steps[..at] { other.item != step.item }
+  }
+}
+
+spec fn Layout.width_after(self, steps: [Step], shelf: Name) -> Int {
+  width_on(@items.values(), shelf) + steps.sum(step => gain(step, shelf, @width_of(step.item)))
+}
+
+spec fn Layout.weight_after(self, steps: [Step], shelf: Name) -> Int {
+  weight_on(@items.values(), shelf) + steps.sum(step => gain(step, shelf, @weight_of(step.item)))
+}
+
+spec fn Layout.width_of(self, name: Name) -> Int {
+  if @items.get(name) is some(item) { item.size.width.units } else { 0 }
+}
+
+spec fn Layout.weight_of(self, name: Name) -> Int {
+  if @items.get(name) is some(item) { item.weight.units } else { 0 }
+}
+
+spec fn gain(step: Step, shelf: Name, amount: Int) -> Int {
+  (if step.to == shelf { amount } else { 0 }) - (if step.from == shelf { amount } else { 0 })
 }

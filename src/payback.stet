@@ -83,7 +83,7 @@ pub fn Basis.choose(self, candidates: [List<Step>], most: MoveCount) -> List<Cho
   }
 
   // Each move fits by itself, and no two touch the same shelf, so staff can skip any of them.
-  claim every choice in result { @can_make(choice.steps) }
+  claim every choice in result { @layout.fits(choice.steps) }
   claim every at, choice in result {
     every other in result[..at] { are_apart(other.steps, choice.steps) }
   }
@@ -118,7 +118,7 @@ fn Basis.judge(self, earlier: [Choice], steps: [Step]) -> Choice? {
 
   labor = @site.labor(@layout, steps)
   saved_on_sample = min(@saving([], steps), @saving(earlier, steps))
-  if not @repays(saved_on_sample, labor) or not @can_make(steps) { return none }
+  if not @repays(saved_on_sample, labor) or not @layout.can_make(steps, @today) { return none }
   Choice { steps: copy steps, labor, saved_on_sample }
 }
 
@@ -126,9 +126,4 @@ fn shares_a_shelf(first: [Step], second: [Step]) -> Bool {
   first.any(
     a => second.any(b => a.from == b.from or a.from == b.to or a.to == b.from or a.to == b.to)
   )
-}
-
-fn Basis.can_make(self, steps: [Step]) -> Bool {
-  _ = @layout.after(steps, @today) catch _ { return false }
-  true
 }

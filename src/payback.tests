@@ -39,6 +39,11 @@ test "a move that would overfill a shelf is passed over" {
   expect chosen.map(choice => choice.steps) == [carry("tea", "D", "B")]
 }
 
+test "a move that names an item twice is passed over" {
+  basis = Basis { ..far_tea(), payback_days: 100 }
+  expect basis.choose([carry("tea", "C", "B") + carry("tea", "B", "A")], 10).is_empty()
+}
+
 test "two moves can't count on the same free room" {
   layout = one_aisle([("tea", item_on("C")), ("jam", item_on("D"))])
   basis = basis_of(layout, [["tea"], ["jam"]])
