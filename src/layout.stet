@@ -1,4 +1,6 @@
 // Where every item lives. A Layout can't be edited, and the only way to make one checks its limits.
+part proofs/layout
+
 import time { Date }
 import ./aisles { Spot }
 import ./units { Centimeters, Kilograms, Label, Length, Name, Weight }
@@ -230,6 +232,15 @@ pub spec fn Layout.fits(self, steps: [Step]) -> Bool {
       and clears(item, shelf)
       and @width_after(steps, step.to) <= shelf.size.width.units
       and @weight_after(steps, step.to) <= shelf.max_weight.units
+  }
+}
+
+// No shelf has a part in both.
+pub spec fn are_apart(first: [Step], second: [Step]) -> Bool {
+  every a in first {
+    every b in second {
+      a.from != b.from and a.from != b.to and a.to != b.from and a.to != b.to
+    }
   }
 }
 

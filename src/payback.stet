@@ -1,6 +1,6 @@
 // Decides which moves go on the list. The search only suggests them, so it can't break these rules.
 import time { Date }
-import ./layout { Item, Layout, Step }
+import ./layout { Item, Layout, Step, are_apart }
 import ./memory { Order, OrdersPerDay }
 import ./site { Days, Site }
 import ./units { Seconds }
@@ -102,14 +102,6 @@ spec fn has_rested(basis: Basis, step: Step) -> Bool {
     and if item.moved_on is some(date) {
       date.day_number() + basis.site.rest_days <= basis.today.day_number()
     }
-}
-
-spec fn are_apart(first: [Step], second: [Step]) -> Bool {
-  every a in first {
-    every b in second {
-      a.from != b.from and a.from != b.to and a.to != b.from and a.to != b.to
-    }
-  }
 }
 
 fn Basis.judge(self, earlier: [Choice], steps: [Step]) -> Choice? {

@@ -1,8 +1,10 @@
 // All that's kept from one night to the next, and the only ways to change it.
+part proofs/warehouse
+
 import bytes { Bytes }
 import time { Date }
 import ./history { History, Intake, OrderLine }
-import ./layout { Item, Layout, Misfit, Shelf, Step, is_outcome }
+import ./layout { Item, Layout, Misfit, Shelf, Step, are_apart, is_outcome }
 import ./payback { Basis, Choice, MoveCount }
 import ./search
 import ./site { Days, Site }
@@ -72,6 +74,24 @@ pub spec fn Warehouse.is_made(self, number: Int) -> Bool {
   @proposals.get(number - 1) is some(proposal) and proposal.is_made
 }
 
+spec fn Warehouse.steps_of(self, number: Int) -> [Step] {
+  if @proposals.get(number - 1) is some(proposal) { proposal.steps } else { [] }
+}
+
+spec fn Warehouse.has_arrived(self, steps: [Step]) -> Bool {
+  every step in steps { @layout.items.get(step.item)?.home == step.to }
+}
+
+// The move is waiting, it fits, and nothing that bears on it is dated after this date.
+spec fn Warehouse.is_ready(self, number: Int, date: Date) -> Bool {
+  @proposals.get(number - 1) is some(proposal)
+    and not proposal.is_made
+    and @layout.fits(proposal.steps)
+    and not is_later(proposal.listed_on, date)
+    and not is_later(@history.last_day, date)
+    and every step in proposal.steps { not has_moved_since(@layout, step.item, date) }
+}
+
 pub fn Warehouse.learn(edit self, lines: [OrderLine]) -> Intake {
   @history.learn(lines, @layout, @site)
 }
@@ -90,10 +110,25 @@ pub fn Warehouse.propose(edit self, today: Date, payback_days: Days, most: MoveC
   claim result.basis.today == today and result.basis.payback_days == payback_days
   claim identical(@history, old @history)
 
+  // So the rules that `choose` keeps hold of the saved layout.
+  claim every choice in result.choices {
+    @layout.fits(choice.steps)
+      and every step in choice.steps { not has_moved_since(@layout, step.item, today) }
+  }
+
+  claim every at, choice in result.choices {
+    every other in result.choices[..at] { are_apart(other.steps, choice.steps) }
+  }
+
   // Each number on the list stands for the move that's beside it, which is waiting to be confirmed.
   claim result.numbers.size == result.choices.size
   claim every at, number in result.numbers {
     is_listed(@proposals, number, result.choices[at].steps, today)
+  }
+
+  claim every proposal in @proposals {
+    proposal.listed_on == today
+      or (old @proposals).any(known => known.listed_on == proposal.listed_on)
   }
 
   memory = @history.memory
@@ -120,6 +155,10 @@ spec fn is_listed(proposals: [Proposal], number: Int, steps: [Step], date: Date)
 fn Warehouse.number_for(edit self, steps: [Step], today: Date) -> Int {
   claim is_listed(@proposals, result, steps, today)
   claim every at, proposal in old @proposals { @proposals[at].is_made == proposal.is_made }
+  claim every proposal in @proposals {
+    proposal.listed_on == today
+      or (old @proposals).any(known => known.listed_on == proposal.listed_on)
+  }
 
   waiting = @proposals.find_where(proposal => {
     not proposal.is_made and (proposal.steps == steps or proposal.steps.reversed() == steps)
@@ -178,6 +217,21 @@ pub fn Warehouse.confirm(edit self, number: Int, today: Date) -> Bool {
   claim if succeeds { @proposals[number - 1].is_made }
   claim if succeeds and (old @proposals)[number - 1].is_made { identical(self, old self) }
 
+  claim every at, proposal in old @proposals { at == number - 1 or @proposals[at] == proposal }
+
+  // A move that's ready is accepted, and doesn't get in the way of those on other shelves.
+  claim if (old self).is_made(number) or (old self).is_ready(number, today) { succeeds }
+  claim if (old self).is_ready(number, today) { @has_arrived(@steps_of(number)) }
+  claim if (old self).is_ready(number, today) {
+    every other: Int {
+      if other != number
+          and (old self).is_ready(other, today)
+          and are_apart(@steps_of(number), @steps_of(other)) {
+        @is_ready(other, today)
+      }
+    }
+  }
+
   if not 1 <= number <= @proposals.size { fail UnknownMove {} }
   proposal = @proposals[number - 1]
   if proposal.is_made { return false }
@@ -189,7 +243,19 @@ pub fn Warehouse.confirm(edit self, number: Int, today: Date) -> Bool {
     // The list may have been given an early date too, but it can't be older than its orders.
     if @history.last_day is some(date) and today < date { fail TooEarly.learned(date) }
     check_last_moves(@layout, proposal.steps, today)
+    spec before = @layout
     @layout = @layout.after(proposal.steps, today)
+    prove every other in @proposals {
+      if before.fits(proposal.steps)
+          and before.fits(other.steps)
+          and are_apart(proposal.steps, other.steps) {
+        @layout.fits(other.steps) and every step in other.steps {
+          @layout.items.get(step.item) == before.items.get(step.item)
+        }
+      }
+    } by {
+      layout.still_fits(before, proposal.steps, today, @layout, other.steps)
+    }
   }
 
   @proposals[number - 1].is_made = true
