@@ -24,6 +24,7 @@
   Numbers are never used for another move.
 - A move from an older list can still be confirmed, if its items are where that list found them and
   it still fits. Otherwise the night is refused, and `moved` can say where the items really are.
+- A listed move that `moved` completes counts as made, so reporting its number later changes nothing.
 - A layout that breaks a limit is refused, even at the first `setup` or when staff report it.
 - An item's rest starts on the date of the run that confirms its move. Both items of a swap rest.
 - A move is refused if it's dated before the last recorded move of one of its items. A move that's

@@ -25,6 +25,10 @@ pub type Warehouse {
   claim every method { keeps_rests(old @layout, @layout) }
   // A number keeps its move for good, and a move that was made is never open again.
   claim every method { keeps_numbers(old @proposals, @proposals) }
+  // A move waits until someone reports it.
+  claim every method except [confirm, record_moves] {
+    every at, proposal in old @proposals { @proposals[at].is_made == proposal.is_made }
+  }
 
 spec fn keeps_rests(before: Layout, after: Layout) -> Bool {
   every name, item in after.items {
@@ -154,7 +158,6 @@ spec fn is_listed(proposals: [Proposal], number: Int, steps: [Step], date: Date)
 // A move that's listed again keeps its number.
 fn Warehouse.number_for(edit self, steps: [Step], today: Date) -> Int {
   claim is_listed(@proposals, result, steps, today)
-  claim every at, proposal in old @proposals { @proposals[at].is_made == proposal.is_made }
   claim every proposal in @proposals {
     proposal.listed_on == today
       or (old @proposals).any(known => known.listed_on == proposal.listed_on)
@@ -236,7 +239,7 @@ pub fn Warehouse.confirm(edit self, number: Int, today: Date) -> Bool {
   proposal = @proposals[number - 1]
   if proposal.is_made { return false }
 
-  is_news = not proposal.steps.all(step => @layout.items.get(step.item)?.home == step.to)
+  is_news = not is_in_place(@layout, proposal.steps)
   if is_news {
     if proposal.listed_on is some(date) and today < date { fail TooEarly.listed(date) }
 
@@ -280,10 +283,31 @@ pub fn Warehouse.record_moves(edit self, homes: Map<Name, Name>, today: Date) ->
     }
   }
 
+  // A listed move counts as made if this report completes it, and no other does.
+  claim if succeeds {
+    every at, proposal in old @proposals {
+      @proposals[at].is_made
+        == (proposal.is_made
+          or (proposal.steps.any(step => homes.has(step.item)) and @has_arrived(proposal.steps)))
+    }
+  }
+
   steps = steps_to(@layout, homes)
   check_last_moves(@layout, steps, today)
   @layout = @layout.after(steps, today)
+
+  // Otherwise a late report of its number would make the move again, even after it was undone.
+  for edit proposal in @proposals {
+    if proposal.steps.any(step => homes.has(step.item)) and is_in_place(@layout, proposal.steps) {
+      proposal.is_made = true
+    }
+  }
+
   steps
+}
+
+fn is_in_place(layout: Layout, steps: [Step]) -> Bool {
+  steps.all(step => layout.items.get(step.item)?.home == step.to)
 }
 
 fn steps_to(layout: Layout, homes: Map<Name, Name>) -> List<Step> {

@@ -95,3 +95,12 @@ test "a move can be confirmed on the day of its latest list, but not before it" 
   // A night that's run again changes nothing, so its date doesn't matter.
   expect not house.confirm(1, day(0))
 }
+
+test "a move that was reported by hand and then undone isn't made again by its number" {
+  var house = full_aisle()
+  _ = house.night(0, "tea")
+  _ = house.record_moves(Map.of_pairs([("tea", "A"), ("oil", "D")]), day(1))
+  _ = house.record_moves(Map.of_pairs([("tea", "D"), ("oil", "A")]), day(1))
+  expect not house.confirm(1, day(1)) and house.home_of("tea") == "D"
+  expect house.propose(day(29), 30, 10).numbers == [2]
+}
