@@ -21,6 +21,8 @@ pub type Warehouse {
 }
   // Learning and proposing never change the layout.
   claim every method except [confirm, record_moves, restock] { identical(@layout, old @layout) }
+  // Only learning changes what's remembered of the orders.
+  claim every method except [learn] { identical(@history, old @history) }
   // Whatever date is given, a rest that has begun isn't cut short.
   claim every method { keeps_rests(old @layout, @layout) }
   // A number keeps its move for good, and a move that was made is never open again.
@@ -97,6 +99,12 @@ spec fn Warehouse.is_ready(self, number: Int, date: Date) -> Bool {
 }
 
 pub fn Warehouse.learn(edit self, lines: [OrderLine]) -> Intake {
+  claim any History.learn(left, given, _, _) returned _ {
+    given == lines and identical(left, @history)
+  }
+
+  claim before History.learn(known, _, _, _) { identical(known, old @history) }
+
   @history.learn(lines, @layout, @site)
 }
 
@@ -112,7 +120,6 @@ pub fn Warehouse.propose(edit self, today: Date, payback_days: Days, most: MoveC
   claim result.basis.sample == @history.sample.entries.map(entry => entry.order)
   claim result.basis.orders_per_day == @history.memory.orders_per_day()
   claim result.basis.today == today and result.basis.payback_days == payback_days
-  claim identical(@history, old @history)
 
   // So the rules that `choose` keeps hold of the saved layout.
   claim every choice in result.choices {
