@@ -266,3 +266,133 @@ test "two commands at once act as if one ran after the other" with scenarios {
 test "whatever fails, a night is saved whole or not at all" with scenarios {
   after_first_night(() => check_all_or_nothing("night jam.csv --made made.txt --date 1999-03-02"))
 }
+
+type Good = oil | cup | jam | tea
+type Fortnight = Int where 0 <= it <= 5
+type MoveNumber = Int where 1 <= it <= 4
+
+// Each has its own date, so a run is often dated before the one ahead of it.
+type Action =
+  | sell(Good, Fortnight)
+  | tick(MoveNumber, Fortnight)
+  | swap_by_hand(Good, Good, Fortnight)
+
+type Actions = List<Action> where it.size <= 12
+
+data Carry { item: Text, from: Text, to: Text }
+data Ticket { carries: List<Carry>, last_listed: Int, is_made: Bool = false }
+
+// What a clerk would know from the printed lists and NOTES.md alone. Dates are in fortnights.
+data Clerk {
+  homes: Map<Text, Text> = Map.of_pairs([("oil", "A"), ("cup", "B"), ("jam", "C"), ("tea", "D")]),
+  last_moved: Map<Text, Int> = Map(),
+  last_orders: Int = 0,
+  tickets: Map<Int, Ticket> = Map(),
+}
+
+fn date_of(when: Int) -> Text {
+  "{time.Date.of(1999, 3, 1)?.plus_days(14 * when) else panic("the day is in range")}"
+}
+
+fn Clerk.read_list(edit self, printed: CommandResult, when: Int) {
+  expect printed.exit_code == 0
+  for block in printed.stdout.split('#').list()[1..] {
+    number = block.cut(' ').0.to_int() else panic("a move starts with its number")
+    var carries = List<Carry>()
+    for line in block.lines() {
+      if line.words().list() is ["Take", item, "from", from, "to", to] {
+        expect @homes[item] == from
+        expect when - (@last_moved.get(item) else -2) >= 2
+        carries.push(Carry { item, from, to })
+      }
+    }
+
+    edit ticket = @tickets.get_or_insert(number, Ticket { carries, last_listed: when })
+    expect carries.size == 2 and carries.all(carry => ticket.carries.has(carry))
+    expect not ticket.is_made
+    ticket.last_listed = max(ticket.last_listed, when)
+  }
+}
+
+fn Clerk.is_done(self, carries: [Carry]) -> Bool {
+  carries.all(carry => @homes[carry.item] == carry.to)
+}
+
+// Returns false if the report should be refused.
+fn Clerk.record(edit self, carries: [Carry], when: Int) -> Bool {
+  for carry in carries {
+    if @homes[carry.item] != carry.from or when < (@last_moved.get(carry.item) else 0) {
+      return false
+    }
+  }
+
+  for carry in carries {
+    @homes[carry.item] = carry.to
+    @last_moved[carry.item] = when
+  }
+
+  true
+}
+
+fn Clerk.tick(edit self, number: Int, when: Int) -> Bool {
+  ticket = @tickets.get(number) else return false
+  if not ticket.is_made and not @is_done(ticket.carries) {
+    if when < max(ticket.last_listed, @last_orders) or not @record(ticket.carries, when) {
+      return false
+    }
+  }
+
+  @tickets[number].is_made = true
+  true
+}
+
+fn Clerk.follow(edit self, action: Action) {
+  match action {
+    :sell(good, when) => {
+      write_file("sold.csv", orders_for(good.name, date_of(when)))
+      @last_orders = max(@last_orders, when)
+      @read_list(
+        run_command("night sold.csv --date {date_of(when)} --format plain --payback-days 999"),
+        when,
+      )
+    }
+    :tick(number, when) => {
+      write_file("made.txt", "{number}")
+      night = run_command("night --made made.txt --date {date_of(when)} --format plain")
+      if @tick(number, when) { @read_list(night, when) } else { expect night.exit_code == 1 }
+    }
+    :swap_by_hand(first, second, when) => if first != second {
+      (a, b) = (first.name, second.name)
+      carries = [
+        Carry { item: a, from: @homes[a], to: @homes[b] },
+        Carry { item: b, from: @homes[b], to: @homes[a] },
+      ]
+      moved = run_command("moved {a} {@homes[b]} {b} {@homes[a]} --date {date_of(when)}")
+      is_accepted = @record(carries, when)
+      expect moved.exit_code == if is_accepted { 0 } else { 1 }
+      for number in @tickets.keys() {
+        listed = @tickets[number].carries
+        if is_accepted
+            and listed.any(carry => carry.item == a or carry.item == b)
+            and @is_done(listed) {
+          @tickets[number].is_made = true
+        }
+      }
+    }
+  }
+}
+
+test "with dates in any order, the program agrees with a clerk who reads its lists" (
+  actions: Actions,
+) with scenarios {
+  set_time_limit(120s)
+  with_warehouse(() => {
+    var clerk = Clerk {}
+    clerk.follow(:sell(:tea, 1))
+    expect clerk.tickets.has(1)
+    for action in actions {
+      clerk.follow(action)
+      expect homes_are(clerk.homes.values().join(""))
+    }
+  })
+}
