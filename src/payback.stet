@@ -41,11 +41,24 @@ spec fn covers(basis: Basis, saved: Seconds, labor: Seconds) -> Bool {
 
 // Scales a saving on the sample to a day's orders, rounding down.
 pub fn Basis.daily(self, saved: Seconds) -> Seconds {
+  claim if saved >= 0 and @orders_per_day >= 0 {
+    result.units * @sample.size * 100 <= saved.units * @orders_per_day.units
+  }
+
   saved.mul_div(@orders_per_day.units, @sample.size * 100, :down)
     else panic("a saving comes from a sample that isn't empty")
 }
 
 pub fn Basis.days_to_repay(self, choice: Choice) -> Int {
+  // The labor is repaid by the day that's printed, and that's within the period.
+  claim if choice.labor >= 0
+      and covers(self, choice.saved_on_sample, choice.labor)
+      and @orders_per_day > 0 {
+    result <= @payback_days
+      and result * choice.saved_on_sample.units * @orders_per_day.units
+        >= choice.labor.units * @sample.size * 100
+  }
+
   earned_daily = i128(choice.saved_on_sample.units) * @orders_per_day.units
   owed = i128(choice.labor.units) * @sample.size * 100
   Int((owed + earned_daily - 1) / earned_daily)

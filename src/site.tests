@@ -39,3 +39,18 @@ test "weightless stock still takes a trip" {
   layout = one_aisle([("air", item_on("A", weight: 0))])
   expect plain_site().labor(layout, [Step { item: "air", from: "A", to: "B" }]) == 20 + 120
 }
+
+test "each of the effort's settings counts" {
+  effort = Effort {
+    walk_seconds_per_m: 1.25,
+    bend_seconds: 7,
+    stretch_seconds: 11,
+    relabel_seconds: 45,
+    handle_seconds_per_kg: 0.5,
+    cart_kg: 30,
+  }
+
+  site = Site { ..plain_site(), effort }
+  expect site.pick_time(stocked(), [], ["oil"]) == 100 + 7 and site.reach_time(:high) == 11
+  expect site.labor(stocked(), [Step { item: "oil", from: "D", to: "B" }]) == 2 * (50 + 7) + 30 + 45
+}

@@ -1,9 +1,11 @@
 #!/usr/bin/env python3
 """Runs a fortnight of nights, in which staff skip some moves, and checks every rule against a model."""
 import sys
+from fractions import Fraction
+from math import ceil, floor
 
 sys.dont_write_bytecode = True
-from made_up import Warehouse, after, listed_moves, run
+from made_up import Warehouse, after, in_words, listed_moves, printed_figures, run
 
 REST_DAYS = 5
 
@@ -27,13 +29,15 @@ for day in range(1, 15):
     tonight = in_turn = house.homes
     seconds_tonight = seconds_in_turn = house.picking_seconds(sample, tonight)
     made = []
-    for number, steps in moves:
+    for (number, steps), figures in zip(moves, printed_figures(sheet), strict=True):
         labor = house.labor_seconds(steps)
         alone = seconds_tonight - house.picking_seconds(sample, after(tonight, steps))
         in_turn = after(in_turn, steps)
         saved = seconds_in_turn - house.picking_seconds(sample, in_turn)
         seconds_in_turn -= saved
         assert min(alone, saved) * 200 * 30 >= labor * len(sample), f"#{number} doesn't repay"
+        daily = Fraction(min(alone, saved) * 200, len(sample))
+        assert figures == (in_words(daily, floor), in_words(labor, ceil), str(ceil(labor / daily))), sheet
         assert all(day - moved_on.get(item, -99) >= REST_DAYS for item, _, _ in steps), f"#{number} rests"
         house.check_limits(after(tonight, steps))
 

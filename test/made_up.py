@@ -28,6 +28,15 @@ def listed_moves(sheet):
     return [(number, re.findall(r"Take (\S+) from (\S+) to (\S+)", text)) for number, text in blocks]
 
 
+def printed_figures(sheet):
+    """Returns each move's daily saving, labor and days to repay, as they're printed."""
+    return re.findall(r"Saves (.*)/day\. Takes (.*), repaid in (\d+) day", sheet)
+
+
+def in_words(seconds, rounded):
+    return f"{rounded(seconds)} sec" if seconds < 120 else f"{rounded(seconds / 60)} min"
+
+
 class Warehouse:
     """Goods are put anywhere. A few are popular, and each has a companion."""
 
