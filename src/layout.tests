@@ -38,3 +38,10 @@ test "a step has to start where its item is" {
   expect before.after([step], day(0)) fails Misfit.elsewhere(step, "A")
   expect before.after([Step { ..step, item: "jam" }], day(0)) fails Misfit.unknown_item("jam")
 }
+
+test "a saved layout that breaks a limit isn't loaded" {
+  var saved = one_aisle([("tea", item_on("A")), ("jam", item_on("B"))]).stand_in()
+  expect Layout.from_stand_in(saved) is not none
+  saved.items["jam"].home = each("A", "Z")
+  expect Layout.from_stand_in(saved) is none
+}

@@ -267,6 +267,31 @@ test "whatever fails, a night is saved whole or not at all" with scenarios {
   after_first_night(() => check_all_or_nothing("night jam.csv --made made.txt --date 1999-03-02"))
 }
 
+test "whatever fails, the other commands are saved whole or not at all" with scenarios {
+  job = each(Job.by_hand, Job.restock)
+  after_first_night(() => check_all_or_nothing(job.arguments))
+}
+
+test "only setup starts a data file, and no command replaces one that was cut short"
+    with scenarios {
+  job = each(Job.all)
+  after_first_night(() => {
+    if job != :restock {
+      expect run_command("--data other {job.arguments}")
+        == refused(2, "there's no saved warehouse here, so run setup first")
+      expect scenarios.read_file_bytes("other") is none
+    }
+
+    whole = scenarios.read_file_bytes("warehouse.data") else panic("the first night was saved")
+    for size in [0, whole.size / 2, whole.size - 1] {
+      write_file("warehouse.data", whole[..size])
+      expect run_command(job.arguments)
+        == refused(2, "the data file is damaged, or isn't this program's")
+      expect scenarios.read_file_bytes("warehouse.data") == copy whole[..size]
+    }
+  })
+}
+
 type Good = oil | cup | jam | tea
 type Fortnight = Int where 0 <= it <= 5
 type MoveNumber = Int where 1 <= it <= 4
