@@ -95,6 +95,11 @@ fn run(options: Options) -> Output {
 }
 
 fn set_up(path: Path, files: Setup) -> Text {
+  // No item loses its home unless that was asked for.
+  claim before Warehouse.restock(house, _, _, listed) {
+    files.retire or every name, _ in house.layout.items { listed.has(name) }
+  }
+
   site = read_file(files.site, text => formats.read_site(text))
   shelves = read_file(files.shelves, text => formats.read_shelves(text, site.map))
   items = read_file(files.items, text => formats.read_items(text))
@@ -248,6 +253,13 @@ fn describe_night(confirmed: Int, intake: Intake) -> List<Text> {
 }
 
 fn record_moves(path: Path, moved: Moved) -> Text {
+  // It records the pairs on the command line, all of them and no others.
+  claim before Warehouse.record_moves(_, homes, _) {
+    every at in 0..moved.homes.size / 2 {
+      homes.get(moved.homes[2 * at]) == moved.homes[2 * at + 1]
+    }
+  }
+
   claim before Warehouse.record_moves(_, homes, date) {
     date_or_today(moved.date) returned date and every name, home in homes {
       any at in 0..moved.homes.size / 2 {
