@@ -7,6 +7,9 @@
 - Should a move repay its labor whichever other moves are made? Here it has to repay both by itself
   and after all the moves above it on the list. Other mixtures aren't weighed.
 - Staff sometimes move goods without being asked. Here, reporting that counts as a confirmed move.
+- Should a move that's reported late rest from when it was made, or from when it was reported? Here
+  `moved --date` is believed, back to the item's last recorded move. So a mistyped year there gives an
+  item little or no rest, and nothing that's saved could show that it's wrong.
 
 ## Rules that must always hold
 1. An item's saved home changes only when someone confirms that it was moved.

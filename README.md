@@ -58,21 +58,41 @@ past orders if you have them. A night of 50,000 orders among 52,000 items takes 
 
 ## What's proved, and what's tested
 Proved:
-- In any layout that's saved, every item has exactly one home, which exists, and no shelf is over its
-  width, height, depth or weight limit. This is checked each time a layout is made or loaded, and the
-  check is proved never to pass a bad one.
-- Learning orders and proposing moves leave the layout alone. Confirming a move puts its items where
-  the list said, touches no others, and does nothing the second time. Reporting moves by hand touches
-  only the items named, and `setup` never changes the home of an item that stays.
-- The search's suggestions are filtered every night, and the filter is proved: each listed move repays
-  its labor within the period on the sample, both by itself and after the moves above it. None has a
-  resting item, and no two touch the same shelf. The proof takes as given the seconds that a move
-  saves and costs, and the number of orders a day.
+- **Homes and limits.** In any layout that's saved, every item has exactly one home, which exists, and
+  no shelf is over its width, height, depth or weight limit. This is checked each time a layout is made
+  or loaded, and the check is proved never to pass a bad one or refuse a good one.
+- **What changes the layout.** Learning orders and proposing moves leave it alone. A confirmed move
+  touches only its own items, and does nothing the second time. Items that are reported by hand end up
+  where they were reported, and no others move. `setup` never changes the home of an item that stays,
+  and retires none without `--retire`.
+- **Numbers.** Each number on a list stands for the move that's described under it, which is waiting to
+  be confirmed. It keeps that move on later nights.
+- **Any of a list's moves can be made,** in any order. Each is accepted and keeps the shelves' limits,
+  its items end up where the list said, and those of the skipped moves stay put. That's for moves
+  confirmed before anything else changes, on a date that's no earlier than any list or order. A move
+  from an older list is checked when it's confirmed.
+- **A night** confirms all the numbers that were read from `--made`, and no others, or else fails. Only
+  then does it list moves, from the saved layout and sample, for the date and period that were asked for.
+- **Payback.** The search's suggestions are filtered every night, and the filter is proved: each listed
+  move repays its labor within the period on the sample, both by itself and after the moves above it.
+  The proof takes as given the seconds that a move saves and costs, and the number of orders a day.
+- **Rest.** A moved item starts to rest on the date of the run that records it, and no resting item is
+  listed. That date is never put back, and for a move that's confirmed by number, it's never before the
+  move's latest list or the last orders learned. `setup` can still shorten `rest_days`, and an item that's
+  retired and added again is a new one.
+- **No order is learned twice,** where an order is known by its date and its number.
+
+The proofs start once the files and the command line have been read. They stop at each move's number
+and instructions, before those are laid out or drawn large, and they don't follow the warehouse into
+the data file and back.
 
 Only tested:
-- Those seconds and that number, and that the listed moves fit whichever of them are made. A separate
-  model checks a made-up fortnight, and that its moves also pay on orders that the program never saw.
+- The seconds that a move saves and costs, the number of orders a day, and the figures on the list. A
+  separate model checks a made-up fortnight, and that its moves also pay on orders that the program
+  never saw.
 - That good moves are found. On small warehouses, the search gains at least 90% of what trying every
   move does.
-- The fading, that no order counts twice, reading the files and printing the list.
+- The fading, that each order is remembered with the right items, reading the files and printing the list.
+- That what one run saves is what the next one finds. Generated runs, with dates in any order, are
+  compared with a model that knows only the commands and the printed lists.
 - That a crash, a power cut or two runs at once leave the data file whole.
