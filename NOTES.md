@@ -9,7 +9,7 @@
 - Staff sometimes move goods without being asked. Here, reporting that counts as a confirmed move.
 - Should a move that's reported late rest from when it was made, or from when it was reported? Here
   `moved --date` is believed, back to the item's last recorded move. So a mistyped year there gives an
-  item little or no rest, and nothing that's saved could show that it's wrong.
+  item little or no rest. Resting from the report would be safer, but would leave `--date` no use.
 
 ## Rules that must always hold
 1. An item's saved home changes only when someone confirms that it was moved.
