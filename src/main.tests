@@ -292,6 +292,15 @@ test "only setup starts a data file, and no command replaces one that was cut sh
   })
 }
 
+test "a data file with an impossible count of orders is refused" with scenarios {
+  count = each(-1.0, -1e306, 1e306, F64.infinity(), F64.from_bits(0x7ff8_0000_0000_0000))
+  with_files(() => {
+    damaged = undated_list.replace(F64(20).bits().le_bytes(), count.bits().le_bytes())
+    write_file("warehouse.data", damaged)
+    expect run_command("night") == refused(2, "the data file is damaged, or isn't this program's")
+  })
+}
+
 type Good = oil | cup | jam | tea
 type Fortnight = Int where 0 <= it <= 5
 type MoveNumber = Int where 1 <= it <= 4

@@ -27,6 +27,13 @@ pub fn Memory.orders_per_day(self) -> OrdersPerDay {
     else panic("a daily average is no more than the orders that were read")
 }
 
+// Only a damaged data file fails this. The first day counts as about 1, the calendar has under four
+// million, and a day's orders are kept in a Set, which holds fewer than 2^32.
+pub fn Memory.is_possible(self) -> Bool {
+  if @days == 0.0 { return @orders == 0.0 }
+  0.5 <= @days <= 4e6 and 0.0 <= @per_day(@orders) <= F64(1 << 32)
+}
+
 // Lets some days go by. Each counts toward the averages, whether or not it had orders.
 pub fn Memory.pass_days(edit self, days: Int, half_life_days: Int) {
   require days >= 0, half_life_days >= 1

@@ -49,3 +49,17 @@ test "a new companion gets in past many old ones" {
   expect memory.traces["tea"].companions.size == 24
   expect memory.traces["tea"].companions[0].item == "jam"
 }
+
+type HalfLife = Int where 1 <= it <= 36_500
+type Gap = Int where 1 <= it <= 100_000
+type Nights = List<(Gap, HalfLife, u8)> where it.size <= 30
+
+test "a memory that was learned is never taken for a damaged one" (nights: Nights) {
+  var memory = Memory {}
+  expect memory.is_possible()
+  for (days, half_life_days, orders) in nights {
+    memory.pass_days(days, half_life_days)
+    memory.add(List.filled(orders, ["tea"]))
+    expect memory.is_possible()
+  }
+}

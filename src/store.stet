@@ -32,5 +32,7 @@ pub fn change<T: Owned, E>(
 }
 
 fn decode(saved: [u8]) -> Warehouse {
-  bytes.try_decode<Warehouse>(saved) else fail Unusable.damaged
+  house = bytes.try_decode<Warehouse>(saved) else fail Unusable.damaged
+  if not house.history.memory.is_possible() { fail Unusable.damaged }
+  house
 }
