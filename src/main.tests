@@ -156,6 +156,24 @@ test "the period and the length of the list can be chosen" with scenarios {
   })
 }
 
+fn set_half_life(days: Int) {
+  settings = "\"sample_size\": 20, \"half_life_days\": {days}"
+  write_file("site.json", site_json.replace(`"map"`, "{settings}, \"map\""))
+  expect run_command(setup).exit_code == 0
+}
+
+test "after setup shortens the half-life, the list follows what sells now" with scenarios {
+  with_files(() => {
+    set_half_life(3650)
+    expect run_command(first_night).stdout.contains("Take tea from D to A")
+
+    set_half_life(1)
+    write_file("jam.csv", orders_for("jam", "1999-03-29"))
+    listed = run_command("night jam.csv --format plain").stdout
+    expect listed.contains("Take jam from C to A") and not listed.contains("tea")
+  })
+}
+
 test "a night with any bad input saves nothing" with scenarios {
   with_warehouse(() => {
     _ = run_command(first_night)
