@@ -104,3 +104,28 @@ test "a move that was reported by hand and then undone isn't made again by its n
   expect not house.confirm(1, day(1)) and house.home_of("tea") == "D"
   expect house.propose(day(29), 30, 10).numbers == [2]
 }
+
+type HalfLife = Int where 1 <= it <= 400
+type Gap = Int where 1 <= it <= 30
+
+// Each night sells its own item, and more of it than the sample has room for. A share of 1,000
+// orders is off by 0.016 or less as a rule, so five times that isn't chance.
+test "whatever setup does to the half-life, the sample gives each night its faded share" (
+  nights: [(Gap, HalfLife); 4],
+) {
+  var house = full_aisle(), number = 0, weights = Map<Name, F64>()
+  for at, (gap, half_life_days) in nights {
+    site = Site { ..plain_site(), half_life_days, sample_size: 1000 }
+    house.restock(site, house.layout.shelves, house.layout.items)
+    number += gap
+    sold = copy house.layout.items.key_at(at)
+    _ = house.night(number, sold, 1200)
+
+    for _, edit weight in weights { weight *= F64(0.5).pow(F64(gap) / F64(half_life_days)) }
+    weights[sold] = 1.0
+    for item, weight in weights {
+      share = F64(house.history.sample.orders().count(order => order.has(item))) / 1000.0
+      expect (share - weight / weights.values().sum()).abs() < 0.08
+    }
+  }
+}
