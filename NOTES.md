@@ -41,6 +41,8 @@
 - A date after today, in the machine's time zone, is refused. So is an order dated after `--date`.
 - Orders a day is a fading average over calendar days, up to the last day that had orders. Closed days
   before that count as days with none. Nothing fades until later orders arrive.
+- A new `half_life_days` applies from the last day whose orders were learned. A new `sample_size` applies
+  once more orders are learned, and any extra room fills with those, so for a while they count for more.
 - An item has to be in five of the sample's orders to be the reason for a move.
 - The memory keeps an item's 24 commonest companions.
 - A move's printed saving is the lesser of what it saves by itself and after the moves above it.

@@ -35,3 +35,14 @@ pub fn Sample.add(
   @entries.sort_by(entry => -entry.expires)
   @entries.truncate(capacity)
 }
+
+// Stretches or shrinks the time that each order has left, so that it has as many half-lives to go
+// as before. Otherwise it couldn't be compared with the orders that come later.
+pub fn Sample.change_half_life(edit self, date: Date, from_days: Int, to_days: Int) {
+  claim @entries.map(entry => entry.order) == (old @entries).map(entry => entry.order)
+
+  today = F64(date.day_number())
+  for edit entry in @entries {
+    entry.expires = today + (entry.expires - today) * F64(to_days) / F64(from_days)
+  }
+}

@@ -22,7 +22,7 @@ pub type Warehouse {
   // Learning and proposing never change the layout.
   claim every method except [confirm, record_moves, restock] { identical(@layout, old @layout) }
   // Only learning changes what's remembered of the orders.
-  claim every method except [learn] { identical(@history, old @history) }
+  claim every method except [learn, restock] { identical(@history, old @history) }
   // Whatever date is given, a rest that has begun isn't cut short.
   claim every method { keeps_rests(old @layout, @layout) }
   // A number keeps its move for good, and a move that was made is never open again.
@@ -368,6 +368,11 @@ pub fn Warehouse.restock(
     }
   }
 
+  // All that changes in what's remembered is when the sample's orders expire.
+  claim identical(@history, History { ..old @history, sample: @history.sample })
+  claim @history.sample.entries.map(entry => entry.order)
+    == (old @history).sample.entries.map(entry => entry.order)
+
   // The limits that are kept from now on are those that were given.
   claim if succeeds {
     identical(@site, old site) and identical(@layout.shelves, old shelves)
@@ -393,5 +398,9 @@ pub fn Warehouse.restock(
   }
 
   @layout = Layout.new(shelves, items)
+  if @history.last_day is some(last_day) and site.half_life_days != @site.half_life_days {
+    @history.sample.change_half_life(last_day, @site.half_life_days, site.half_life_days)
+  }
+
   @site = site
 }
