@@ -27,15 +27,31 @@ test "a handful of orders isn't a reason to move" {
   expect search(basis_of(full_aisle(), [])).is_empty()
 }
 
-test "an item joins its companion, even though that's farther from the desk" {
+// Nine orders for a torch and a battery. The torch is resting, and has free room beside it.
+fn torch_and_battery() -> Basis {
   var shelves = Map<Name, Shelf>()
   shelves["near"] = shelf_at(0, 4, 20)
   shelves["beside"] = shelf_at(1, 20, 20)
   shelves["far"] = shelf_at(2, 20, 20)
   torch = Item { ..item_on("far"), moved_on: fixtures.day(0) }
   items: List<(Name, Item)> = [("battery", item_on("near")), ("torch", torch)]
-  basis = basis_of(Layout.new(shelves, Map.of_pairs(items)), List.filled(9, ["torch", "battery"]))
-  expect search(basis)[0] == [Step { item: "battery", from: "near", to: "beside" }]
+  basis_of(Layout.new(shelves, Map.of_pairs(items)), List.filled(9, ["torch", "battery"]))
+}
+
+test "an item joins its companion, even though that's farther from the desk" {
+  expect search(torch_and_battery())[0] == [Step { item: "battery", from: "near", to: "beside" }]
+}
+
+test "an item joins a new companion, even though it has many steady ones" {
+  basis = torch_and_battery()
+  var memory = Memory {}
+  for day in 0..60 {
+    memory.pass_days(1, 28)
+    memory.add(List.filled_by(24, number => ["battery", "toy {number}"]))
+    if day >= 30 { memory.add(basis.sample) }
+  }
+
+  expect candidates(basis, memory).has([Step { item: "battery", from: "near", to: "beside" }])
 }
 
 fn profit_of(basis: Basis, moves: [List<Step>]) -> F64 {
