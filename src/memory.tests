@@ -50,6 +50,36 @@ test "a new companion gets in past many old ones" {
   expect memory.traces["tea"].companions[0].item == "jam"
 }
 
+type Number = Int where 1 <= it <= 30
+type Few = Int where 1 <= it <= 5
+
+// For some days, tea is ordered this often with each of a run of other items.
+data Season { days: Number, first_item: Number, items: Number, orders_each: Few }
+
+test "a companion's count is never too high, or short by more than a 25th of all of them" (
+  seasons: [Season; 3],
+) {
+  var memory = Memory {}, exact = Map<Name, F64>()
+  for season in seasons {
+    var orders = List<Order>()
+    for number in season.first_item..(season.first_item + season.items) {
+      orders.append(List.filled(season.orders_each, ["tea", "item {number}"]))
+    }
+
+    for _ in 0..season.days {
+      memory.pass_days(1, 28)
+      memory.add(orders)
+      for _, edit count in exact { count *= F64(0.5).pow(1.0 / 28.0) }
+      for order in orders { exact.get_or_insert(order[1], 0.0) += 1.0 }
+    }
+
+    for item, count in exact {
+      kept = memory.traces["tea"].companions.first_where(other => other.item == item)?.orders
+      expect -1e-9 <= count - (kept else 0.0) <= exact.values().sum() / 25.0 + 1e-9
+    }
+  }
+}
+
 type HalfLife = Int where 1 <= it <= 36_500
 type Gap = Int where 1 <= it <= 100_000
 type Nights = List<(Gap, HalfLife, u8)> where it.size <= 30
