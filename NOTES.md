@@ -44,7 +44,8 @@
 - A new `half_life_days` applies from the last day whose orders were learned. A new `sample_size` applies
   once more orders are learned, and any extra room fills with those, so for a while they count for more.
 - An item has to be in five of the sample's orders to be the reason for a move.
-- The memory keeps an item's 24 commonest companions.
+- The memory keeps 24 companions for an item, among them any that makes up more than a 25th of all that's
+  picked with it.
 - A move's printed saving is the lesser of what it saves by itself and after the moves above it.
   Savings are rounded down, and labor up.
 - The exit code is 1 for input that's refused, and 2 for a wrong command line or a file that can't be

@@ -78,8 +78,14 @@ pub fn orders_by_item(orders: [Order]) -> Map<Name, List<Size>> {
   positions
 }
 
+// Every count is lowered by the highest one that's dropped, as in Misra and Gries's method.
+// Otherwise a newcomer would have to beat weeks of its rivals' orders in one night, and might never
+// get in.
 fn commonest(counts: Map<Name, F64>) -> List<Companion> {
   var companions = counts.map((item, orders) => Companion { item, orders })
   companions.sort_by(companion => -companion.orders)
-  copy companions.first_items(companions_kept)
+  dropped = companions.get(companions_kept)?.orders else 0.0
+  companions.truncate(companions_kept)
+  for edit companion in companions { companion.orders -= dropped }
+  companions
 }
