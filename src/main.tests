@@ -192,6 +192,16 @@ test "a night with any bad input saves nothing" with scenarios {
   })
 }
 
+test "a second file of made moves is refused, so that the first isn't lost" with scenarios {
+  with_warehouse(() => {
+    _ = run_command(first_night)
+    write_file("late_shift.txt", "")
+    expect run_command("night --made made.txt --made late_shift.txt")
+      == refused(2, "--made was given twice (see --help)")
+    expect homes_are("ABCD")
+  })
+}
+
 test "moves that staff chose are recorded if they fit, and then rest" with scenarios {
   with_warehouse(() => {
     _ = run_command(first_night)
