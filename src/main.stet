@@ -66,7 +66,7 @@ claim never uses Warehouse.confirm except [run_night]
 claim never uses Warehouse.record_moves except [record_moves]
 
 fn main() -> u8 {
-  options = cli.read<Options>("shelf-moves") catch e { return cli.report(e) }
+  options = cli.read<Options>("shelf-moves", reject_repeats: true) catch e { return cli.report(e) }
   output = run(options) catch failure {
     return match failure {
       Refusal(refusal) => report(1, refusal.message)
