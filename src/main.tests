@@ -202,6 +202,17 @@ test "a second file of made moves is refused, so that the first isn't lost" with
   })
 }
 
+test "a file of one line isn't taken for a table with no rows" with scenarios {
+  with_warehouse(() => {
+    _ = run_command(first_night)
+    expect run_command("night made.txt") == refused(1, "made.txt: there's no date column")
+
+    write_file("items.csv", each("Export failed\n", ""))
+    expect run_command("{setup} --retire") == refused(1, "items.csv: there's no item column")
+    expect homes_are("ABCD")
+  })
+}
+
 test "moves that staff chose are recorded if they fit, and then rest" with scenarios {
   with_warehouse(() => {
     _ = run_command(first_night)
