@@ -64,6 +64,36 @@ test "orders may have other columns, but not a date in the future" {
   expect read_orders("", day(0)).is_empty()
 }
 
+table Table | header: Str                                        | row: Str {
+  shelves   | "shelf,aisle,along_m,level,width_cm,height_cm,depth_cm,max_kg" | "Z,A,2,low,9,4,5,8"
+  items     | "item,shelf,width_cm,height_cm,depth_cm,weight_kg" | "tea,Z,1,1,1,1"
+  orders    | "date,order,item"                                  | "2027-03-01,1,tea"
+}
+
+fn Table.rows_in(self, text: Str) -> Int {
+  match self {
+    :shelves => read_shelves(text, read_site(site_text).map).size
+    :items => read_items(text).size
+    :orders => read_orders(text, day(0)).size
+  }
+}
+
+test "with or without rows, a file is read only if it has every column" {
+  kind = each(Table.all)
+  rows = each(0, 1)
+  names = kind.header.split(',').list()
+  for kept in 0..(1 << names.size) {
+    columns =
+      List.filled_by(names.size, at => if (kept >> at) & 1 == 1 { "{names[at]}" } else { "x{at}" })
+    text = "{columns.join(",")}\n{kind.row.repeat(rows)}"
+    if kept == (1 << names.size) - 1 {
+      expect kind.rows_in(text) == rows
+    } else {
+      expect kind.rows_in(text) fails BadInput { .. }
+    }
+  }
+}
+
 test "move numbers are read however they're separated" {
   expect read_move_numbers("3, 1\r\n#12\n\n") == [3, 1, 12] and read_move_numbers("") == []
   expect complaint(() => _ = read_move_numbers("3\nnot 4")) == `line 2: "not" isn't a move's number`
