@@ -48,6 +48,7 @@
   picked with it.
 - A move's printed saving is the lesser of what it saves by itself and after the moves above it.
   Savings are rounded down, and labor up.
+- A CSV file has to name its columns, even if it has no rows. Only a file of orders may be blank.
 - An option that's given twice is refused.
 - The exit code is 1 for input that's refused, and 2 for a wrong command line or a file that can't be
   used. It's 3 if the work was saved but couldn't be printed, and the command can safely be run again.

@@ -8,6 +8,8 @@ import ./layout { Dimensions, Item, Layout, Level, Shelf }
 import ./site { Site }
 import ./units { Coordinate, Label, Length, Name, Weight }
 
+const byte_order_mark = "\u{feff}"
+
 // What's wrong with a file, and where.
 pub data BadInput { message: Text }
 
@@ -97,6 +99,8 @@ pub fn write_items(layout: Layout) -> Text {
 
 // One mistyped year would fade all that's remembered, so a date after today is refused.
 pub fn read_orders(text: Str, today: Date) -> List<OrderLine> {
+  if text.trim_prefix(byte_order_mark).is_blank() { return [] }  // A day may have no orders.
+
   var lines = List<OrderLine>()
   each_row<OrderLine>(text, line => {
     if line.date > today {
@@ -112,7 +116,7 @@ pub fn read_orders(text: Str, today: Date) -> List<OrderLine> {
 // Reads move numbers, which are separated by spaces, commas or line breaks.
 pub fn read_move_numbers(text: Str) -> List<Int> {
   var numbers = List<Int>()
-  for at, line in text.trim_prefix("\u{feff}").lines() {
+  for at, line in text.trim_prefix(byte_order_mark).lines() {
     for word in line.replace(",", " ").words() {
       number = word.trim_prefix("#").to_int()
         else fail BadInput { message: "line {at + 1}: \"{word}\" isn't a move's number" }
@@ -128,6 +132,13 @@ fn each_row<Row: csv.Csv + Owned>(text: Str, handle: fn(Row) fails BadInput) {
   var reader = csv.named_reader(text, ',') catch e { fail BadInput { message: "{e}" } }
   reader.rename_columns(name => name.trim().lower_ascii()) catch e {
     fail BadInput { message: "{e}" }
+  }
+
+  // Without this, any file of one line would pass for a table with no rows.
+  for column in csv.column_names<Row>() {
+    if not reader.names.has(column) and not options.allow_missing.has(column) {
+      fail BadInput { message: "there's no {column} column" }
+    }
   }
 
   while reader.next() catch e { fail BadInput { message: "{e}" } } {

@@ -60,7 +60,7 @@ test "orders may have other columns, but not a date in the future" {
   expect complaint(() => _ = read_orders(text, day(0)))
     == "line 2: 2027-03-02 is after tonight, 2027-03-01"
   expect complaint(() => _ = read_orders("date,order,sku\n2027-03-01,1,tea\n", day(0)))
-    == "item: there's no column with this name (no field matches 'sku'), on line 2"
+    == "there's no item column"
   expect read_orders("", day(0)).is_empty()
 }
 
