@@ -59,6 +59,8 @@ fn refused(exit_code: Int, message: Str) -> CommandResult {
   CommandResult { exit_code, stderr: "shelf-moves: {message}\n" }
 }
 
+const damaged_file = "the data file is damaged, or isn't this program's"
+
 fn homes_are(homes: Str) -> Bool {
   run_command("layout") == CommandResult { stdout: items_on(homes) }
 }
@@ -103,8 +105,7 @@ test "a setup that would break a limit or take away a home changes nothing" with
 
 test "a file that isn't a saved warehouse is never replaced" with scenarios {
   with_files(() => {
-    expect run_command("--data items.csv {setup}")
-      == refused(2, "the data file is damaged, or isn't this program's")
+    expect run_command("--data items.csv {setup}") == refused(2, damaged_file)
     expect scenarios.read_file("items.csv") == items_on("ABCD")
     expect run_command("setup x y z") == refused(2, "x: no such file or folder")
   })
@@ -324,10 +325,17 @@ test "only setup starts a data file, and no command replaces one that was cut sh
     whole = scenarios.read_file_bytes("warehouse.data") else panic("the first night was saved")
     for size in [0, whole.size / 2, whole.size - 1] {
       write_file("warehouse.data", whole[..size])
-      expect run_command(job.arguments)
-        == refused(2, "the data file is damaged, or isn't this program's")
+      expect run_command(job.arguments) == refused(2, damaged_file)
       expect scenarios.read_file_bytes("warehouse.data") == copy whole[..size]
     }
+  })
+}
+
+test "a data file is refused even if its damage leaves it plausible" with scenarios {
+  with_warehouse(() => {
+    whole = scenarios.read_file_bytes("warehouse.data") else panic("setup was saved")
+    write_file("warehouse.data", whole.replace("cup", "cap"))
+    expect run_command("layout") == refused(2, damaged_file)
   })
 }
 
@@ -336,7 +344,7 @@ test "a data file with an impossible count of orders is refused" with scenarios 
   with_files(() => {
     damaged = undated_list.replace(F64(20).bits().le_bytes(), count.bits().le_bytes())
     write_file("warehouse.data", damaged)
-    expect run_command("night") == refused(2, "the data file is damaged, or isn't this program's")
+    expect run_command("night") == refused(2, damaged_file)
   })
 }
 
