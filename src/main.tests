@@ -339,6 +339,20 @@ test "a data file is refused even if its damage leaves it plausible" with scenar
   })
 }
 
+test "a data file is refused whichever of its bytes is changed" with scenarios {
+  set_time_limit(120s)
+  flips: u8 = each(0x01, 0x80, 0xff)
+  after_first_night(() => {
+    whole = scenarios.read_file_bytes("warehouse.data") else panic("the first night was saved")
+    for at in 0..whole.size {
+      var damaged = copy whole
+      damaged[at] ^= flips
+      write_file("warehouse.data", damaged)
+      expect run_command("layout") == refused(2, damaged_file)
+    }
+  })
+}
+
 test "a data file with an impossible count of orders is refused" with scenarios {
   count = each(-1.0, -1e306, 1e306, F64.infinity(), F64.from_bits(0x7ff8_0000_0000_0000))
   with_files(() => {
