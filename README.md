@@ -96,5 +96,5 @@ Only tested:
 - That what one run saves is what the next one finds. Generated runs, with dates in any order, are
   compared with a model that knows only the commands and the printed lists.
 - That a crash, a power cut or two runs at once leave the data file whole.
-- That a data file that's cut short, breaks a limit or has an impossible count of orders is refused. The
-  file has no checksum, so damage that leaves it plausible isn't noticed.
+- That a data file that's cut short or damaged is refused. One from an older version has no checksum until
+  it's next saved, so until then, damage that leaves it plausible isn't noticed.

@@ -279,6 +279,17 @@ test "an older data file is still read, and its orders rule out an early date" w
   })
 }
 
+test "a data file is a mark, a CRC-32C and the warehouse" with scenarios {
+  with_files(() => {
+    write_file("warehouse.data", concat([
+      "shelf-moves\n",
+      u32(0x9a97_e6ac).be_bytes(),
+      undated_list,
+    ]))
+    expect homes_are("ABCD")
+  })
+}
+
 table Job | arguments: Str {
   learn   | "night jam.csv --date 1999-03-02"
   confirm | "night --made made.txt --date 1999-03-02"
@@ -323,7 +334,7 @@ test "only setup starts a data file, and no command replaces one that was cut sh
     }
 
     whole = scenarios.read_file_bytes("warehouse.data") else panic("the first night was saved")
-    for size in [0, whole.size / 2, whole.size - 1] {
+    for size in [0, 12, 15, 16, whole.size / 2, whole.size - 1] {
       write_file("warehouse.data", whole[..size])
       expect run_command(job.arguments) == refused(2, damaged_file)
       expect scenarios.read_file_bytes("warehouse.data") == copy whole[..size]
