@@ -6,10 +6,10 @@ import time { Date }
 import zone
 import ./formats { BadInput }
 import ./history { Intake, OrderLine }
-import ./layout { Item, Layout, Misfit }
+import ./layout { Item, Layout, Misfit, Shelf }
 import ./payback { MoveCount }
 import ./sheet { Format, Sheet }
-import ./site { Days }
+import ./site { Days, Site }
 import ./store { Unusable }
 import ./units { Name }
 import ./warehouse { TooEarly, UnknownMove, Warehouse }
@@ -95,10 +95,8 @@ fn run(options: Options) -> Output {
 }
 
 fn set_up(path: Path, files: Setup) -> Text {
-  // No item loses its home unless that was asked for.
-  claim before Warehouse.restock(house, _, _, listed) {
-    files.retire or every name, _ in house.layout.items { listed.has(name) }
-  }
+  claim before take_stock(_, asked, _, _, _) { asked.retire == files.retire }
+  claim never uses Warehouse.restock except [take_stock]
 
   site = read_file(files.site, text => formats.read_site(text))
   shelves = read_file(files.shelves, text => formats.read_shelves(text, site.map))
@@ -106,18 +104,37 @@ fn set_up(path: Path, files: Setup) -> Text {
 
   empty = Warehouse.new(site, Layout.new(Map(), Map()))
   store.change(path, if_missing: empty, (edit house) => {
-    // An export that was cut short mustn't wipe out the homes of the rest.
-    if not files.retire
-        and house.layout.items.keys().first_where(name => not items.has(name)) is some(name) {
-      fail Refusal {
-        message: "{files.items.text()} leaves out {name}. To retire what's left out, add --retire",
-      }
-    }
-
-    before = copy house.layout
-    house.restock(site, shelves, items)
-    describe_restock(before, house.layout, items)
+    take_stock(edit house, files, site, shelves, items)
   })
+}
+
+fn take_stock(
+  edit house: Warehouse,
+  files: Setup,
+  site: Site,
+  shelves: Map<Name, Shelf>,
+  items: Map<Name, Item>,
+) -> Text {
+  // An item keeps its home and its rest, unless it's left out and that was asked for.
+  claim every name, known in (old house).layout.items {
+    if house.layout.items.get(name) is some(item) {
+      item.home == known.home and item.moved_on == known.moved_on
+    } else {
+      files.retire and not items.has(name)
+    }
+  }
+
+  // An export that was cut short mustn't wipe out the homes of the rest.
+  if not files.retire
+      and house.layout.items.keys().first_where(name => not items.has(name)) is some(name) {
+    fail Refusal {
+      message: "{files.items.text()} leaves out {name}. To retire what's left out, add --retire",
+    }
+  }
+
+  before = copy house.layout
+  house.restock(site, shelves, items)
+  describe_restock(before, house.layout, items)
 }
 
 fn describe_restock(before: Layout, after: Layout, listed: Map<Name, Item>) -> Text {
