@@ -77,9 +77,10 @@ Proved:
   move repays its labor within the period on the sample, both by itself and after the moves above it.
   The proof takes as given the seconds that a move saves and costs, and the number of orders a day.
 - **Rest.** A moved item starts to rest on the date of the run that records it, and no resting item is
-  listed. That date is never put back, and for a move that's confirmed by number, it's never before the
-  move's latest list or the last orders learned. `setup` can still shorten `rest_days`, and an item that's
-  retired and added again is a new one.
+  listed. No run is dated after today, by the machine's clock. A rest's start is never put back, and for a
+  move that's confirmed by number, it's never before the move's latest list or the last orders learned.
+  `moved --date` can be earlier than those, `setup` can shorten `rest_days`, and an item that's retired and
+  added again is a new one.
 - **No order is learned twice,** where an order is known by its date and its number.
 
 The proofs start once the files and the command line have been read. They stop at each move's number

@@ -299,13 +299,17 @@ fn record_moves(path: Path, moved: Moved) -> Text {
 
 // A date in the future would end every item's rest early.
 fn date_or_today(given: Date?) -> Date {
-  claim if succeeds and given is some(asked) { result == asked }
+  claim if succeeds {
+    last local_date returned now and result == (given else now) and result <= now
+  }
 
-  today = zone.local(system.time_zone()).to_local(Clock.now()).date
+  today = local_date()
   date = given else today
   if date > today { fail Refusal { message: "{date} is after today, {today}" } }
   date
 }
+
+fn local_date() -> Date { zone.local(system.time_zone()).to_local(Clock.now()).date }
 
 fn read_file<T: Owned>(file: cli.File, parse: fn(Str) -> T fails BadInput) -> T {
   text = io.read_text(file.path())
