@@ -93,6 +93,7 @@ Only tested:
   never saw.
 - That good moves are found. On small warehouses, the search gains at least 90% of what trying every
   move does.
+- That `moved` and `setup` accept what fits. The proofs say what they do when they accept it.
 - The fading, that each order is remembered with the right items, reading the files and printing the list.
 - That what one run saves is what the next one finds. Generated runs, with dates in any order, are
   compared with a model that knows only the commands and the printed lists.

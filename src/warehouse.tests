@@ -65,6 +65,19 @@ test "a move that's reported both by hand and by number is made once" {
   expect house.home_of("tea") == "A" and house.layout.items["tea"].moved_on == day(1)
 }
 
+test "a report is accepted just when it leaves every shelf within its limits" {
+  var house = full_aisle(), homes = Map<Name, Name>()
+  for item in house.layout.items.keys() { homes[item] = house.layout.shelves.key_at(each(0..4)) }
+
+  // Each item fills a shelf.
+  if Set.of(homes.values()).size == 4 {
+    _ = house.record_moves(homes, day(0))
+    expect homes.all((item, home) => house.home_of(item) == home)
+  } else {
+    expect house.record_moves(homes, day(0)) fails Misfit.over_limit(_, _, :width)
+  }
+}
+
 test "restocking adds, resizes and retires items, but moves none" {
   var house = full_aisle()
   _ = house.night(0, "tea")
