@@ -5,11 +5,19 @@
   join or leave the range. Here, running `setup` again adds and retires items. It never changes the
   home of an item that stays.
 - Should a move repay its labor whichever other moves are made? Here it has to repay both by itself
-  and after all the moves above it on the list. Other mixtures aren't weighed.
+  and after all the moves above it on the list. Other mixtures aren't weighed, and in some of them a
+  move falls short. Weighing them all would shorten the list, and double the work for each move on it.
 - Staff sometimes move goods without being asked. Here, reporting that counts as a confirmed move.
 - Should a move that's reported late rest from when it was made, or from when it was reported? Here
   `moved --date` is believed, back to the item's last recorded move. So a mistyped year there gives an
-  item little or no rest. Resting from the report would be safer, but would leave `--date` no use.
+  item little or no rest, and reporting it again with the right date changes nothing. Resting from the
+  report would be safer, but would leave `--date` no use.
+- Should a saved date that's after today be believed? Here it is, since the clock may be behind now, or
+  may have been ahead then. So after a run with the clock ahead, the moves that it listed can only be
+  reported by `moved`, and the items that it moved can't be moved again, until that date comes.
+  Ignoring such a date would free them, but would let a clock that's behind cut a rest short.
+- Should a very large order, such as a stock count, teach the memory which items go together? Here it
+  does, and the time grows with the square of its size: about 10 seconds for 16,000 different items.
 
 ## Rules that must always hold
 1. An item's saved home changes only when someone confirms that it was moved.

@@ -36,7 +36,8 @@ type unless you ask for `--format plain` or `html`. Everything is saved in wareh
 file that `--data` names. Run `setup` again when settings, shelves or items change.
 
 ## The files
-example/ has one of each. Columns can come in any order, and extra ones are ignored.
+example/ has one of each. Columns can come in any order, and extra ones are ignored, but no two may have
+the same name.
 
 | File | What's in it |
 |-|-|
