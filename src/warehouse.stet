@@ -21,7 +21,7 @@ pub type Warehouse {
 }
   // Learning and proposing never change the layout.
   claim every method except [confirm, record_moves, restock] { identical(@layout, old @layout) }
-  // Only learning changes what's remembered of the orders.
+  // Only learning and a new half-life change what's remembered of the orders.
   claim every method except [learn, restock] { identical(@history, old @history) }
   // Whatever date is given, a rest that has begun isn't cut short.
   claim every method { keeps_rests(old @layout, @layout) }
