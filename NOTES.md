@@ -1,23 +1,7 @@
 # Notes
 
 ## Open questions
-- SPEC.md says that the saved layout changes only when a move is confirmed, and doesn't say how goods
-  join or leave the range. Here, running `setup` again adds and retires items. It never changes the
-  home of an item that stays.
-- Should a move repay its labor whichever other moves are made? Here it has to repay both by itself
-  and after all the moves above it on the list. Other mixtures aren't weighed, and in some of them a
-  move falls short. Weighing them all would shorten the list, and double the work for each move on it.
-- Staff sometimes move goods without being asked. Here, reporting that counts as a confirmed move.
-- Should a move that's reported late rest from when it was made, or from when it was reported? Here
-  `moved --date` is believed, back to the item's last recorded move. So a mistyped year there gives an
-  item little or no rest, and reporting it again with the right date changes nothing. Resting from the
-  report would be safer, but would leave `--date` no use.
-- Should a saved date that's after today be believed? Here it is, since the clock may be behind now, or
-  may have been ahead then. So after a run with the clock ahead, the moves that it listed can only be
-  reported by `moved`, and the items that it moved can't be moved again, until that date comes.
-  Ignoring such a date would free them, but would let a clock that's behind cut a rest short.
-- Should a very large order, such as a stock count, teach the memory which items go together? Here it
-  does, and the time grows with the square of its size: about 10 seconds for 16,000 different items.
+None.
 
 ## Rules that must always hold
 1. An item's saved home changes only when someone confirms that it was moved.
@@ -27,6 +11,10 @@
 4. Every move on the list repays its labor within the chosen period, on the sample.
 5. An item that was moved recently isn't asked to move again.
 6. No order and no move counts twice, and a run that fails or is cut off leaves nothing half saved.
+7. No list moves a pinned item, or takes an item to a shelf that doesn't suit it. A shelf suits an item
+   if it's open and its zone is one of the item's.
+8. No list sends an item where a declined move would have, until the printed date.
+9. Zones, pins, closing a shelf and declining never change an item's saved home.
 
 ## Other rules
 - A move is a swap of two items, or one item going into a shelf's free room. Items aren't turned
@@ -35,14 +23,20 @@
   Numbers are never used for another move.
 - A move from an older list can still be confirmed, if its items are where that list found them and
   it still fits. Otherwise the night is refused, and `moved` can say where the items really are.
+- A move that staff made without being asked counts as a confirmed move, once it's reported.
 - A listed move that `moved` completes counts as made, so reporting its number later changes nothing.
 - A layout that breaks a limit is refused, even at the first `setup` or when staff report it.
 - An item's rest starts on the date of the run that confirms its move. Both items of a swap rest.
+- `moved --date` is believed, back to the item's last recorded move. So a mistyped year there gives an
+  item little or no rest, and reporting it again with the right date changes nothing.
+- A saved date that's after today is believed. So after a run with the clock ahead, the moves that it
+  listed can't be confirmed by number or declined, and the items that it moved can't be moved again,
+  until that date comes.
 - A move is refused if it's dated before the last recorded move of one of its items. A move that's
   confirmed by number is also refused if it's dated before the latest list that had it, or before the
   last day whose orders were learned. A move that was known already is never refused for its date.
-- `setup` ignores the listed shelf of an item that it already knows, and says so. It refuses a file
-  that leaves out a known item, unless it's given `--retire`.
+- Running `setup` again adds and retires items. It ignores the listed shelf of an item that it already
+  knows, and says so. It refuses a file that leaves out a known item, unless it's given `--retire`.
 - An order is known by its date and its number. Lines of an order that's been learned, and lines
   older than the last day learned, are skipped with a note. So are unknown items.
 - An item is picked once in an order, whatever the quantity.
@@ -54,9 +48,48 @@
 - An item has to be in five of the sample's orders to be the reason for a move.
 - The memory keeps 24 companions for an item, among them any that makes up more than a 25th of all that's
   picked with it.
+- An order of any size teaches the memory which items go together. The time grows with the square of its
+  size: about 10 seconds for 16,000 different items.
+- A move has to repay its labor both by itself and after all the moves above it on the list. Other
+  mixtures aren't weighed, and in some of them a move falls short.
 - A move's printed saving is the lesser of what it saves by itself and after the moves above it.
   Savings are rounded down, and labor up.
 - A CSV file has to name its columns, even if it has no rows. Only a file of orders may be blank.
 - An option that's given twice is refused.
 - The exit code is 1 for input that's refused, and 2 for a wrong command line or a file that can't be
   used. It's 3 if the work was saved but couldn't be printed, and the command can safely be run again.
+
+### Zones, pins and closed shelves
+- A shelf has one `zone` and may be `closed`. An item has `zones`, separated by `|`, and may be `pinned`.
+  A blank cell means the zone `general`, or `no`, and older saved data counts as all blank.
+- Zone names are trimmed, and case matters. Like other names, they have no control characters.
+- `setup` refuses a `closed` or `pinned` that isn't blank, `yes` or `no`, an empty name beside a `|`, and a
+  `|` in a shelf's zone. It refuses to leave an item with a zone that no shelf has, open or closed, and
+  names both. That goes for `general` too, and for values that were kept from before.
+- Where a file lacks one of those columns, known shelves or items keep their saved value, and new ones
+  count as blank.
+- `layout` ends each row with `zones`, in the order given and without repeats, and `pinned`. It spells out
+  `general` and `no`.
+- Both halves of a swap need a shelf that suits and an item that isn't pinned. A pinned item still takes up
+  room, and its companions may move to be near it.
+- However many better places are forbidden or declined, good moves among the allowed ones are still found.
+
+### Misplaced goods
+- An item is misplaced if its home doesn't suit it. `setup`, `moved` and `--made` accept that, within the
+  size and weight limits. They also accept that a pinned item was moved, and it stays pinned.
+- A misplaced item gets on the list only by the usual rules.
+- `misplaced` prints `item,shelf,reason` in the order of `layout`. The reason is `closed` if the shelf is
+  closed, and otherwise `zone`.
+- While any item is misplaced, `setup` and `moved` note the count on standard error, and every format of the
+  list has it just before "Throw away any older list."
+
+### Declined moves
+- `decline` prints a line for each different number, in the order given, with its date plus `rest_days`.
+  Declining again keeps and prints the later date, and `setup` never changes it.
+- No list that's dated before then takes any of the move's items to the shelf that the move gave it, even
+  with another partner. That still holds if the move is made after all, or an item is retired and added
+  again. Other moves of those items are allowed, and from that date the move may return under its old number.
+- Declining starts no rest, and a declined move can still be confirmed.
+- A number that was never listed or is already made, or a date after today or before the move's latest
+  list, refuses the whole command. The oldest data files don't say when a move was listed, so there any
+  date up to today will do.
