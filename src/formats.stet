@@ -2,13 +2,15 @@
 import csv
 import json { Json }
 import time { Date }
+import unicode
 import ./aisles { AisleMap, Spot }
 import ./history { OrderLine }
 import ./layout { Dimensions, Item, Layout, Level, Shelf }
 import ./site { Site }
-import ./units { Coordinate, Label, Length, Name, Weight }
+import ./units { Coordinate, Label, Length, Name, Weight, Zone, Zones, general }
 
 const byte_order_mark = "\u{feff}"
+const optional_columns: [Str] = ["description", "zone", "closed", "zones", "pinned"]
 
 // What's wrong with a file, and where.
 pub data BadInput { message: Text }
@@ -22,6 +24,8 @@ data ShelfRow is csv.Csv {
   height_cm: Length,
   depth_cm: Length,
   max_kg: Weight,
+  zone: Text = "",
+  closed: Text = "",
 }
 
 data ItemRow is csv.Csv {
@@ -32,6 +36,8 @@ data ItemRow is csv.Csv {
   depth_cm: Length,
   weight_kg: Weight,
   description: Label = "",
+  zones: Text = "",
+  pinned: Text = "",
 }
 
 pub fn read_site(text: Str) -> Site {
@@ -54,6 +60,8 @@ pub fn read_shelves(text: Str, map: AisleMap) -> Map<Name, Shelf> {
       level: row.level,
       size: Dimensions { width: row.width_cm, height: row.height_cm, depth: row.depth_cm },
       max_weight: row.max_kg,
+      zone: read_zone(row.zone),
+      is_closed: read_yes_or_no("closed", row.closed),
     }
   })
 
@@ -70,10 +78,40 @@ pub fn read_items(text: Str) -> Map<Name, Item> {
       size,
       weight: row.weight_kg,
       home: row.shelf,
+      zones: read_zones(row.zones),
+      is_pinned: read_yes_or_no("pinned", row.pinned),
     }
   })
 
   items
+}
+
+fn read_zone(cell: Str) -> Zone {
+  name = unicode.trim(cell)
+  if name.is_empty() { return general }
+  Zone.of(name) else fail BadInput { message: "\"{name}\" isn't the name of one zone" }
+}
+
+// Keeps the zones in the order given, without repeats.
+fn read_zones(cell: Str) -> Zones {
+  var zones = Set<Zone>()
+  for name in cell.split('|') {
+    if cell.has('|') and unicode.trim(name).is_empty() {
+      fail BadInput { message: "\"{cell}\" has an empty name beside a |" }
+    }
+
+    zones.add(read_zone(name))
+  }
+
+  zones.keys()
+}
+
+fn read_yes_or_no(column: Str, cell: Str) -> Bool {
+  match cell {
+    "yes" => true
+    "no" | "" => false
+    else => fail BadInput { message: "{column} must be yes or no, not \"{cell}\"" }
+  }
 }
 
 // Writes what `read_items` reads, so that the layout can be edited and given back.
@@ -89,6 +127,8 @@ pub fn write_items(layout: Layout) -> Text {
       depth_cm: item.size.depth,
       weight_kg: item.weight,
       description: item.description,
+      zones: item.zones.join("|"),
+      pinned: if item.is_pinned { "yes" } else { "no" },
     }) catch _ {
       panic("an item's row matches its own header")
     }
@@ -128,7 +168,7 @@ pub fn read_move_numbers(text: Str) -> List<Int> {
 }
 
 fn each_row<Row: csv.Csv + Owned>(text: Str, handle: fn(Row) fails BadInput) {
-  options = csv.RecordOptions { allow_missing: ["description"], trim_cells: true }
+  options = csv.RecordOptions { allow_missing: optional_columns, trim_cells: true }
   var reader = csv.named_reader(text, ',') catch e { fail BadInput { message: "{e}" } }
   reader.rename_columns(name => name.trim().lower_ascii()) catch e {
     fail BadInput { message: "{e}" }

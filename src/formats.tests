@@ -43,12 +43,57 @@ test "an item can't be given two homes" {
     == "line 3: item tea is listed twice"
 }
 
+fn shelf_with(zone: Str, closed: Str) -> Shelf {
+  text = "Zone,closed,{shelf_header}{zone},{closed},Z,A,2,low,90,40,50,80"
+  read_shelves(text, read_site(site_text).map)["Z"]
+}
+
+fn item_with(zones: Str, pinned: Str) -> Item {
+  read_items("zones,Pinned,{item_header}{zones},{pinned},tea,A,1,1,1,1")["tea"]
+}
+
+test "a blank cell means the general zone, or no" {
+  blank = each("", " ", `" "`)
+  expect shelf_with(blank, blank) == shelf_with("general", "no")
+  expect item_with(blank, blank) == item_with("general", "no")
+  expect not shelf_with(blank, blank).is_closed and shelf_with(blank, " yes").is_closed
+  expect not item_with(blank, blank).is_pinned and item_with(blank, "yes ").is_pinned
+}
+
+test "zone names are trimmed, keep their case and their order, and aren't repeated" {
+  expect shelf_with(" Cold room\u{a0}", "").zone == "Cold room"
+  expect item_with("dry |\tCold room| dry|Dry|general", "").zones
+    == ["dry", "Cold room", "Dry", "general"]
+}
+
+test "closed and pinned are yes or no, and nothing else" {
+  word = each("Yes", "NO", "y", "true", "0")
+  expect complaint(() => _ = shelf_with("", word))
+    == "line 2: closed must be yes or no, not \"{word}\""
+  expect complaint(() => _ = item_with("", word))
+    == "line 2: pinned must be yes or no, not \"{word}\""
+}
+
+test "an item's zones can't have an empty name" {
+  zones = each("|", "dry|", "|dry", "dry||cold", "dry| |cold")
+  expect complaint(() => _ = item_with(zones, ""))
+    == "line 2: \"{zones}\" has an empty name beside a |"
+}
+
+test "a shelf has one zone, with a name that can be printed" {
+  zone = each("dry|cold", "dry|dry", "dry|", "|", "dry\u{1b}")
+  expect complaint(() => _ = shelf_with(zone, ""))
+    == "line 2: \"{zone}\" isn't the name of one zone"
+}
+
 test "a printed layout reads back the same" {
   layout = random_basis(each(0..5)).layout
   var items = copy layout.items
-  for _, edit item in items {
+  for name, edit item in items {
     item.moved_on = none
     item.description = `12" pipe, bent`
+    item.is_pinned = name.ends_with("1")
+    if name.ends_with("2") { item.zones = ["dry, \"cool\"", "general"] }
   }
 
   expect read_items(write_items(Layout.new(copy layout.shelves, items))) == items
@@ -100,7 +145,14 @@ test "move numbers are read however they're separated" {
 }
 
 test "damaged input is read or refused, and never panics" (position: u16, new_byte: u8) {
-  for text in [site_text, "{shelf_header}Z,A,2,low,90,40,50,80", "{item_header}tea,A,1,1,1,1"] {
+  texts: List<Text> = [
+    site_text,
+    "{shelf_header}Z,A,2,low,90,40,50,80",
+    "{item_header}tea,A,1,1,1,1",
+    "zone,closed,{shelf_header}a,no,Z,A,2,low,90,40,50,80",
+    "zones,pinned,{item_header}a|b,no,tea,A,1,1,1,1",
+  ]
+  for text in texts {
     var bytes = copy text.bytes
     bytes[Int(position) % bytes.size] = new_byte
     damaged = bytes.utf8_lossy()

@@ -3,7 +3,7 @@ part proofs/layout
 
 import time { Date }
 import ./aisles { Spot }
-import ./units { Centimeters, Kilograms, Label, Length, Name, Weight }
+import ./units { Centimeters, Kilograms, Label, Length, Name, Weight, Zone, Zones, general }
 
 pub type Level = low | middle | high
 
@@ -14,6 +14,8 @@ pub data Shelf {
   level: Level,
   size: Dimensions,
   max_weight: Weight,
+  zone: Zone = general,
+  is_closed: Bool = false,
 }
 
 // The size and the weight are those of all the item's stock, when it's fully stocked.
@@ -23,6 +25,8 @@ pub data Item {
   weight: Weight,
   home: Name,
   moved_on: Date? = none,
+  zones: Zones = [general],
+  is_pinned: Bool = false,
 }
 
 pub data Dimensions { width: Length, height: Length, depth: Length }

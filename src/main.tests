@@ -15,13 +15,13 @@ const shelves = """
   D,1,40,low,100,50,50,100
   """
 
-const item_header = "item,shelf,width_cm,height_cm,depth_cm,weight_kg,description\n"
+const item_header = "item,shelf,width_cm,height_cm,depth_cm,weight_kg,description,zones,pinned\n"
 
 // The items' file, with oil, cups, jam and tea on these shelves.
 fn items_on(homes: Str) -> Text {
   var text: Text = item_header
   for at, item in ["oil", "cup", "jam", "tea"] {
-    text += "{item},{homes[at..at + 1]},100.0,50.0,50.0,10.000,\n"
+    text += "{item},{homes[at..at + 1]},100.0,50.0,50.0,10.000,,general,no\n"
   }
 
   text
@@ -77,7 +77,7 @@ test "the layout is saved, in the file that's named" with scenarios {
 
 test "a second setup adds and retires items, but moves none" with scenarios {
   with_warehouse(() => {
-    write_file("items.csv", "{item_header}tea,B,1,1,1,1,Green tea\nsoap,A,1,1,1,1,\n")
+    write_file("items.csv", "{item_header}tea,B,1,1,1,1,Green tea,,\nsoap,A,1,1,1,1,,,\n")
     expect run_command(setup)
       == refused(1, "items.csv leaves out oil. To retire what's left out, add --retire")
     expect homes_are("ABCD")
@@ -86,8 +86,11 @@ test "a second setup adds and retires items, but moves none" with scenarios {
       Kept the saved home of 1 item listed on another shelf.
 
       """
-    expect run_command("layout").stdout
-      == "{item_header}tea,D,1.0,1.0,1.0,1.000,Green tea\nsoap,A,1.0,1.0,1.0,1.000,\n"
+    expect run_command("layout").stdout == """
+      {item_header}tea,D,1.0,1.0,1.0,1.000,Green tea,general,no
+      soap,A,1.0,1.0,1.0,1.000,,general,no
+
+      """
   })
 }
 

@@ -3,6 +3,12 @@
 // The code of an item, a shelf or an aisle. It's printed as it is, so it has no control characters.
 pub type Name = Text where is_name(it), "must not be blank or have control characters"
 
+// A part of the warehouse that's kept for certain goods, such as chilled ones.
+pub type Zone = Name where not it.has('|')
+pub type Zones = List<Zone> where it.size > 0
+
+pub const general: Zone = "general"
+
 pub type Label = Text where is_printable(it), "must not have control characters"
 
 pub type Meters = Decimal(2)
