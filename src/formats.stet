@@ -15,6 +15,10 @@ const optional_columns: [Str] = ["description", "zone", "closed", "zones", "pinn
 // What's wrong with a file, and where.
 pub data BadInput { message: Text }
 
+// A file's rows, and which of the optional columns it has.
+pub data ShelfFile { shelves: Map<Name, Shelf>, has_zone: Bool, has_closed: Bool }
+pub data ItemFile { items: Map<Name, Item>, has_zones: Bool, has_pinned: Bool }
+
 data ShelfRow is csv.Csv {
   shelf: Name,
   aisle: Name,
@@ -45,9 +49,9 @@ pub fn read_site(text: Str) -> Site {
 }
 
 // The rows are in the order in which a pick list visits the shelves.
-pub fn read_shelves(text: Str, map: AisleMap) -> Map<Name, Shelf> {
+pub fn read_shelves(text: Str, map: AisleMap) -> ShelfFile {
   var shelves = Map<Name, Shelf>()
-  each_row<ShelfRow>(text, row => {
+  columns = each_row<ShelfRow>(text, row => {
     if shelves.has(row.shelf) {
       fail BadInput { message: "shelf {row.shelf} is listed twice" }
     }
@@ -65,12 +69,12 @@ pub fn read_shelves(text: Str, map: AisleMap) -> Map<Name, Shelf> {
     }
   })
 
-  shelves
+  ShelfFile { shelves, has_zone: columns.has("zone"), has_closed: columns.has("closed") }
 }
 
-pub fn read_items(text: Str) -> Map<Name, Item> {
+pub fn read_items(text: Str) -> ItemFile {
   var items = Map<Name, Item>()
-  each_row<ItemRow>(text, row => {
+  columns = each_row<ItemRow>(text, row => {
     if items.has(row.item) { fail BadInput { message: "item {row.item} is listed twice" } }
     size = Dimensions { width: row.width_cm, height: row.height_cm, depth: row.depth_cm }
     items[row.item] = Item {
@@ -82,6 +86,29 @@ pub fn read_items(text: Str) -> Map<Name, Item> {
       is_pinned: read_yes_or_no("pinned", row.pinned),
     }
   })
+
+  ItemFile { items, has_zones: columns.has("zones"), has_pinned: columns.has("pinned") }
+}
+
+// A poor export mustn't wipe the rules, so a known shelf keeps its value where a column is missing.
+pub fn ShelfFile.filled_from(self, saved: Layout) -> Map<Name, Shelf> {
+  var shelves = copy @shelves
+  for name, edit shelf in shelves {
+    known = saved.shelves.get(name) else continue
+    if not @has_zone { shelf.zone = known.zone }
+    if not @has_closed { shelf.is_closed = known.is_closed }
+  }
+
+  shelves
+}
+
+pub fn ItemFile.filled_from(self, saved: Layout) -> Map<Name, Item> {
+  var items = copy @items
+  for name, edit item in items {
+    known = saved.items.get(name) else continue
+    if not @has_zones { item.zones = known.zones }
+    if not @has_pinned { item.is_pinned = known.is_pinned }
+  }
 
   items
 }
@@ -142,7 +169,7 @@ pub fn read_orders(text: Str, today: Date) -> List<OrderLine> {
   if text.trim_prefix(byte_order_mark).is_blank() { return [] }  // A day may have no orders.
 
   var lines = List<OrderLine>()
-  each_row<OrderLine>(text, line => {
+  _ = each_row<OrderLine>(text, line => {
     if line.date > today {
       fail BadInput { message: "{line.date} is after tonight, {today}" }
     }
@@ -167,7 +194,8 @@ pub fn read_move_numbers(text: Str) -> List<Int> {
   numbers
 }
 
-fn each_row<Row: csv.Csv + Owned>(text: Str, handle: fn(Row) fails BadInput) {
+// Returns the names of the file's columns.
+fn each_row<Row: csv.Csv + Owned>(text: Str, handle: fn(Row) fails BadInput) -> List<Text> {
   options = csv.RecordOptions { allow_missing: optional_columns, trim_cells: true }
   var reader = csv.named_reader(text, ',') catch e { fail BadInput { message: "{e}" } }
   reader.rename_columns(name => name.trim().lower_ascii()) catch e {
@@ -185,4 +213,6 @@ fn each_row<Row: csv.Csv + Owned>(text: Str, handle: fn(Row) fails BadInput) {
     row = reader.decode<Row>(options) catch e { fail BadInput { message: "{e}" } }
     handle(row) catch e { fail BadInput { message: "line {reader.line}: {e.message}" } }
   }
+
+  reader.names
 }

@@ -12,7 +12,7 @@ fn complaint(read_it: fn() fails BadInput) -> Text {
 }
 
 fn shelves_in(rows: Str) -> Map<Name, Shelf> {
-  read_shelves("{shelf_header}{rows}", read_site(site_text).map)
+  read_shelves("{shelf_header}{rows}", read_site(site_text).map).shelves
 }
 
 test "a site needs only its map, and a misspelled setting is refused" {
@@ -45,11 +45,11 @@ test "an item can't be given two homes" {
 
 fn shelf_with(zone: Str, closed: Str) -> Shelf {
   text = "Zone,closed,{shelf_header}{zone},{closed},Z,A,2,low,90,40,50,80"
-  read_shelves(text, read_site(site_text).map)["Z"]
+  read_shelves(text, read_site(site_text).map).shelves["Z"]
 }
 
 fn item_with(zones: Str, pinned: Str) -> Item {
-  read_items("zones,Pinned,{item_header}{zones},{pinned},tea,A,1,1,1,1")["tea"]
+  read_items("zones,Pinned,{item_header}{zones},{pinned},tea,A,1,1,1,1").items["tea"]
 }
 
 test "a blank cell means the general zone, or no" {
@@ -86,6 +86,33 @@ test "a shelf has one zone, with a name that can be printed" {
     == "line 2: \"{zone}\" isn't the name of one zone"
 }
 
+// A file of these rows, which have been given a blank cell in each of the named columns.
+fn with_blank(columns: Str, header: Str, rows: [Str]) -> Text {
+  "{columns}{header}{rows.map(row => "{",".repeat(columns.count(","))}{row}").join("\n")}"
+}
+
+test "a known shelf keeps its zone or stays closed only where that column is missing" {
+  saved = Layout.new(Map.of_pairs([("Z", shelf_with("cold", "yes"))]), Map())
+  zone = each("zone,", "zones,", "")
+  closed = each("closed,", "pinned,", "")
+  text = with_blank(zone + closed, shelf_header, ["Z,A,2,low,9,4,5,8", "new,A,2,low,9,4,5,8"])
+  shelves = read_shelves(text, read_site(site_text).map).filled_from(saved)
+  expect shelves["Z"].zone == if zone == "zone," { "general" } else { "cold" }
+  expect shelves["Z"].is_closed == (closed != "closed,") and shelves["Z"].max_weight == 8
+  expect shelves["new"].zone == "general" and not shelves["new"].is_closed
+}
+
+test "a known item keeps its zones or its pin only where that column is missing" {
+  saved = fixtures.one_aisle([("tea", item_with("cold|dry", "yes"))])
+  zones = each("zones,", "zone,", "")
+  pinned = each("pinned,", "closed,", "")
+  text = with_blank(zones + pinned, item_header, ["tea,A,2,2,2,2", "new,A,2,2,2,2"])
+  items = read_items(text).filled_from(saved)
+  expect items["tea"].zones.join("|") == if zones == "zones," { "general" } else { "cold|dry" }
+  expect items["tea"].is_pinned == (pinned != "pinned,") and items["tea"].weight == 2
+  expect items["new"].zones == ["general"] and not items["new"].is_pinned
+}
+
 test "a printed layout reads back the same" {
   layout = random_basis(each(0..5)).layout
   var items = copy layout.items
@@ -96,7 +123,7 @@ test "a printed layout reads back the same" {
     if name.ends_with("2") { item.zones = ["dry, \"cool\"", "general"] }
   }
 
-  expect read_items(write_items(Layout.new(copy layout.shelves, items))) == items
+  expect read_items(write_items(Layout.new(copy layout.shelves, items))).items == items
 }
 
 test "orders may have other columns, but not a date in the future" {
@@ -117,8 +144,8 @@ table Table | header: Str                                        | row: Str {
 
 fn Table.rows_in(self, text: Str) -> Int {
   match self {
-    :shelves => read_shelves(text, read_site(site_text).map).size
-    :items => read_items(text).size
+    :shelves => read_shelves(text, read_site(site_text).map).shelves.size
+    :items => read_items(text).items.size
     :orders => read_orders(text, day(0)).size
   }
 }

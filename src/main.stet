@@ -4,9 +4,9 @@ import io
 import system
 import time { Date }
 import zone
-import ./formats { BadInput }
+import ./formats { BadInput, ItemFile, ShelfFile }
 import ./history { Intake, OrderLine }
-import ./layout { Item, Layout, Misfit, Shelf }
+import ./layout { Item, Layout, Misfit }
 import ./payback { MoveCount }
 import ./sheet { Format, Sheet }
 import ./site { Days, Site }
@@ -112,17 +112,20 @@ fn take_stock(
   edit house: Warehouse,
   files: Setup,
   site: Site,
-  shelves: Map<Name, Shelf>,
-  items: Map<Name, Item>,
+  shelf_file: ShelfFile,
+  item_file: ItemFile,
 ) -> Text {
   // An item keeps its home and its rest, unless it's left out and that was asked for.
   claim every name, known in (old house).layout.items {
     if house.layout.items.get(name) is some(item) {
       item.home == known.home and item.moved_on == known.moved_on
     } else {
-      files.retire and not items.has(name)
+      files.retire and not item_file.items.has(name)
     }
   }
+
+  shelves = shelf_file.filled_from(house.layout)
+  items = item_file.filled_from(house.layout)
 
   // An export that was cut short mustn't wipe out the homes of the rest.
   if not files.retire
