@@ -12,7 +12,7 @@ import ./sheet { Format, Sheet }
 import ./site { Days, Site }
 import ./store { Unusable }
 import ./units { Name }
-import ./warehouse { TooEarly, UnknownMove, Warehouse }
+import ./warehouse { EmptyZone, TooEarly, UnknownMove, Warehouse }
 
 // Learns which goods are picked together, and proposes shelf moves that repay their labor.
 data Options {
@@ -71,6 +71,7 @@ fn main() -> u8 {
     return match failure {
       Refusal(refusal) => report(1, refusal.message)
       Misfit(misfit) => report(1, misfit.message())
+      EmptyZone(empty) => report(1, empty.message())
       TooEarly(early) => report(1, early.message())
       Unusable(:not_set_up) => report(2, "there's no saved warehouse here, so run setup first")
       Unusable(:damaged) => report(2, "the data file is damaged, or isn't this program's")

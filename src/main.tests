@@ -106,6 +106,38 @@ test "a setup that would break a limit or take away a home changes nothing" with
   })
 }
 
+// Adds columns to the shelves' file. The cells are those of the header, and then of A to D.
+fn write_shelves_with(cells: [Str]) {
+  rows = shelves.lines()
+  write_file("shelves.csv", List.filled_by(rows.size, at => "{rows[at]},{cells[at]}\n").join(""))
+}
+
+// Writes an items' file for oil, cups, jam and tea, with these cells for `zones` and `pinned`.
+fn write_items_with(cells: [Str]) {
+  rows = items_on("ABCD").lines()[1..].map(row => "{row.trim_suffix("general,no")}")
+  write_file("items.csv", item_header + List.filled_by(4, at => "{rows[at]}{cells[at]}\n").join(""))
+}
+
+test "setup refuses to leave an item with a zone that no shelf has" with scenarios {
+  with_warehouse(() => {
+    write_shelves_with(["zone,closed", ",", ",", ",", "cold,yes"])
+    write_items_with([",", ",", ",", "cold|Cold,"])
+    expect run_command(setup) == refused(1, "tea has the zone Cold, but no shelf does")
+    expect homes_are("ABCD")
+
+    // A closed shelf will do.
+    write_items_with([",", ",", ",", "cold,"])
+    expect run_command(setup).exit_code == 0
+
+    // A zone that's kept from before needs a shelf too, and so does the general one.
+    write_file("items.csv", items_on("ABCD").replace("zones", "notes"))
+    write_shelves_with(["zone", "", "", "", ""])
+    expect run_command(setup) == refused(1, "tea has the zone cold, but no shelf does")
+    write_shelves_with(["zone", "cold", "cold", "cold", "cold"])
+    expect run_command(setup) == refused(1, "oil has the zone general, but no shelf does")
+  })
+}
+
 test "a file that isn't a saved warehouse is never replaced" with scenarios {
   with_files(() => {
     expect run_command("--data items.csv {setup}") == refused(2, damaged_file)

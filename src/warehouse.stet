@@ -8,7 +8,7 @@ import ./layout { Item, Layout, Misfit, Shelf, Step, are_apart, is_outcome }
 import ./payback { Basis, Choice, MoveCount }
 import ./search
 import ./site { Days, Site }
-import ./units { Name }
+import ./units { Name, Zone }
 
 pub type Warehouse {
   pub readonly site: Site,
@@ -60,6 +60,11 @@ pub data Proposal {
 pub data Plan { basis: Basis, choices: List<Choice>, numbers: List<Int> }
 
 pub data UnknownMove {}
+
+// An item has a zone that no shelf has, which is most likely misspelled.
+pub data EmptyZone { item: Name, zone: Zone }
+
+pub fn EmptyZone.message(self) -> Text { "{@item} has the zone {@zone}, but no shelf does" }
 
 // What shows that a move's date is wrong. Such a date would end its items' rest too soon.
 pub type TooEarly = moved(item: Name, on: Date) | listed(on: Date) | learned(up_to: Date)
@@ -397,10 +402,22 @@ pub fn Warehouse.restock(
     items[name] = Item { ..item, home: known.home, moved_on: known.moved_on }
   }
 
-  @layout = Layout.new(shelves, items)
+  stocked = Layout.new(shelves, items)
+  check_zones(stocked)
+  @layout = stocked
   if @history.last_day is some(last_day) and site.half_life_days != @site.half_life_days {
     @history.sample.change_half_life(last_day, @site.half_life_days, site.half_life_days)
   }
 
   @site = site
+}
+
+fn check_zones(layout: Layout) {
+  var zones = Set<Zone>()
+  for _, shelf in layout.shelves { zones.add(shelf.zone) }
+  for name, item in layout.items {
+    for zone in item.zones {
+      if not zones.has(zone) { fail EmptyZone { item: name, zone } }
+    }
+  }
 }
