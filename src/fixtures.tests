@@ -85,6 +85,30 @@ pub fn random_basis(seed: Int) -> Basis {
   basis_of(Layout.new(shelves, items), sample)
 }
 
+// The same, with a third of its shelves cold and some closed, and with items of either zone or
+// both, some of them pinned. Many are misplaced.
+pub fn random_zoned_basis(seed: Int) -> Basis {
+  basis = random_basis(seed)
+  var rng = random.stream(seed, 1), shelves = copy basis.layout.shelves
+  for _, edit shelf in shelves {
+    if rng.below(3) == 0 { shelf.zone = "cold" }
+    shelf.is_closed = rng.chance(0.15)
+  }
+
+  var items = copy basis.layout.items
+  for _, edit item in items {
+    match rng.below(4) {
+      0 => item.zones = ["cold"]
+      1 => item.zones = ["general", "cold"]
+      else => {}
+    }
+
+    item.is_pinned = rng.chance(0.15)
+  }
+
+  Basis { ..basis, layout: Layout.new(shelves, items) }
+}
+
 // Every swap and every move to another shelf, whether or not it fits.
 pub fn every_move(layout: Layout) -> List<List<Step>> {
   var moves = List<List<Step>>()

@@ -109,6 +109,9 @@ pub fn Shelf.broken_limit(self, load: Load, item: Item) -> Limit? {
   none
 }
 
+// This isn't one of a layout's limits, since the layout has to say where goods really are.
+pub fn Shelf.suits(self, item: Item) -> Bool { not @is_closed and item.zones.has(@zone) }
+
 pub fn Load.plus(self, item: Item) -> Load {
   Load { width: @width + item.size.width, weight: @weight + item.weight }
 }

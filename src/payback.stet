@@ -119,7 +119,11 @@ spec fn has_rested(basis: Basis, step: Step) -> Bool {
 
 fn Basis.judge(self, earlier: [Choice], steps: [Step]) -> Choice? {
   if earlier.any(choice => shares_a_shelf(choice.steps, steps)) { return none }
-  if steps.any(step => @is_resting(@layout.items[step.item])) { return none }
+  for step in steps {
+    item = @layout.items[step.item]
+    if item.is_pinned or @is_resting(item) { return none }
+    if not @layout.shelves[step.to].suits(item) { return none }
+  }
 
   labor = @site.labor(@layout, steps)
   saved_on_sample = min(@saving([], steps), @saving(earlier, steps))

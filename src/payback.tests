@@ -27,6 +27,24 @@ test "an item rests for 28 days, and longer if its move is dated in the future" 
   expect basis.choose([carry("tea", "C", "A")], 10).size == if moved <= -28 { 1 } else { 0 }
 }
 
+test "both halves of a swap need a shelf that suits and an item that isn't pinned" {
+  layout = one_aisle([("tea", item_on("C")), ("jam", item_on("A"))])
+  steps = swap_of("tea", "C", "jam", "A")
+  step = steps[each(0, 1)]
+  var shelves = copy layout.shelves, items = copy layout.items
+  items[step.item].is_pinned = each(false, true)
+  items[step.item].zones = if each(false, true) { ["general"] } else { ["dry", "cold"] }
+  shelves[step.to].is_closed = each(false, true)
+  shelves[step.to].zone = each("cold", "Cold")
+
+  is_allowed = not items[step.item].is_pinned
+    and items[step.item].zones.size == 2
+    and not shelves[step.to].is_closed
+    and shelves[step.to].zone == "cold"
+  basis = basis_of(Layout.new(shelves, items), List.filled(9, ["tea"]))
+  expect basis.choose([steps], 10).size == if is_allowed { 1 } else { 0 }
+}
+
 test "a swap counts what the displaced item loses" {
   layout = one_aisle([("tea", item_on("C")), ("jam", item_on("A"))])
   basis = basis_of(layout, [["tea"], ["tea"], ["tea"], ["jam"], ["tea", "jam"]])

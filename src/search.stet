@@ -52,7 +52,7 @@ fn Floor.new(basis: Basis, memory: Memory) -> Floor {
   for name, item in layout.items {
     bay = bay_of(basis, item)
     bays[bay].load = bays[bay].load.plus(item)
-    if basis.is_resting(item) { continue }
+    if item.is_pinned or basis.is_resting(item) { continue }
 
     trace = memory.traces.get(name) else Trace {}
     companions = trace.companions.first_items(companions_heeded).filter_map(companion => {
@@ -109,9 +109,12 @@ fn Floor.best_places(self, mover: Good, hunch: Hunch) -> List<Place> {
 }
 
 // Chooses among the bay's free room and each swap that fits, given what the mover gains there.
+// What's forbidden is left out here, or it would crowd out the allowed places before they're tried.
 fn Floor.best_place_in(self, bay: Size, mover: Good, hunch: Hunch, gain: F64) -> Place? {
   home = @bays[mover.bay]
   there = @bays[bay]
+  if not there.admits(mover) { return none }
+
   site = @basis.site
   net_gain = gain - F64(site.carry_time(mover.item, home.shelf, there.shelf))
   if there.shelf.broken_limit(there.load, mover.item) is none {
@@ -122,6 +125,7 @@ fn Floor.best_place_in(self, bay: Size, mover: Good, hunch: Hunch, gain: F64) ->
   for partner, good in there.movable {
     if there.shelf.broken_limit(there.load.minus(good.item), mover.item) is not none { continue }
     if home.shelf.broken_limit(home.load.minus(mover.item), good.item) is not none { continue }
+    if not home.admits(good) { continue }
 
     loss = @cost(good, mover.bay, hunch) - @cost(good, bay, hunch)
     promise = net_gain - loss - F64(site.carry_time(good.item, there.shelf, home.shelf))
@@ -132,6 +136,8 @@ fn Floor.best_place_in(self, bay: Size, mover: Good, hunch: Hunch, gain: F64) ->
 
   best
 }
+
+fn Bay.admits(self, good: Good) -> Bool { @shelf.suits(good.item) }
 
 // A rough guess, from memory alone, at the seconds that an item would cost if it lived in this bay.
 fn Floor.cost(self, good: Good, bay: Size, hunch: Hunch) -> F64 {

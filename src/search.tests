@@ -54,6 +54,58 @@ test "an item joins a new companion, even though it has many steady ones" {
   expect candidates(basis, memory).has([Step { item: "battery", from: "near", to: "beside" }])
 }
 
+test "an item joins a companion that's pinned, but not on the room that it takes up" {
+  var basis = torch_and_battery(), items = copy basis.layout.items
+  items["torch"] = Item { ..item_on("far"), is_pinned: true }
+  basis.layout = Layout.new(copy basis.layout.shelves, items)
+  found = search(basis)
+  expect not found.is_empty()
+  expect found.all(steps => steps == [Step { item: "battery", from: "near", to: "beside" }])
+}
+
+type Obstacle = closed | other_zone | pinned | partner_of_other_zone
+
+// Tea is far away, and 100 shelves are nearer the desk than the only one that it may go to.
+fn crowded_aisle(obstacle: Obstacle) -> Basis {
+  var shelves = Map<Name, Shelf>(), items = Map<Name, Item>()
+  for stop in 0..100 {
+    var shelf = shelf_at(stop, 0, 1)
+    match obstacle {
+      :closed => shelf.is_closed = true
+      :other_zone => shelf.zone = "cold"
+      :pinned => items["item {stop}"] = Item { ..item_on("S{stop}"), is_pinned: true }
+      :partner_of_other_zone => items["item {stop}"] = Item {
+        ..item_on("S{stop}"),
+        zones: ["cold"],
+      }
+    }
+
+    shelves["S{stop}"] = shelf
+  }
+
+  shelves["allowed"] = shelf_at(100, 0, 20)
+  shelves["far"] = shelf_at(101, 0, 50)
+  items["tea"] = item_on("far")
+  basis_of(Layout.new(shelves, items), List.filled(9, ["tea"]))
+}
+
+test "an allowed place is found, however many better ones are forbidden" {
+  expect search(crowded_aisle(each(Obstacle.all)))
+    == [[Step { item: "tea", from: "far", to: "allowed" }]]
+}
+
+test "a partner that may not move doesn't hide one on the same shelf that may" {
+  light = item_on("A", 50, 1)
+  stuck = if each(true, false) {
+    Item { ..light, is_pinned: true }
+  } else {
+    Item { ..light, zones: ["cold"] }
+  }
+
+  layout = one_aisle([("oil", stuck), ("jam", item_on("A", 50)), ("tea", item_on("D", 50))])
+  expect search(basis_of(layout, List.filled(9, ["tea"])))[0] == swap_of("tea", "D", "jam", "A")
+}
+
 fn profit_of(basis: Basis, moves: [List<Step>]) -> F64 {
   basis.choose(moves, 10).sum(choice => {
     F64(basis.daily(choice.saved_on_sample) * basis.payback_days - choice.labor)
@@ -61,9 +113,10 @@ fn profit_of(basis: Basis, moves: [List<Step>]) -> F64 {
 }
 
 test "the search gains nearly as much as trying every move does" {
+  is_zoned = each(false, true)
   var searched = 0.0, exhaustive = 0.0
   for seed in 0..20 {
-    basis = random_basis(seed)
+    basis = if is_zoned { fixtures.random_zoned_basis(seed) } else { random_basis(seed) }
     ranked = every_move(basis.layout).sorted_by(steps => -profit_of(basis, [steps]))
     searched += profit_of(basis, search(basis))
     exhaustive += profit_of(basis, ranked)
