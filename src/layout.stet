@@ -218,15 +218,38 @@ spec fn item_after(layout: Layout, steps: [Step], date: Date, name: Name) -> Ite
   Item { ..item, home: final.to, moved_on: date }
 }
 
-pub fn Layout.can_make(self, steps: [Step], date: Date) -> Bool {
+// Trying `after` would give the same answer, but would copy every item and shelf.
+pub fn Layout.can_make(self, steps: [Step]) -> Bool {
   claim result == @fits(steps)
 
   for at, step in steps {
     if steps[..at].any(other => other.item == step.item) { return false }
   }
 
-  _ = @after(steps, date) catch _ { return false }
-  true
+  steps.all(step => {
+    item = @items.get(step.item) else return false
+    shelf = @shelves.get(step.to) else return false
+    others = @load_after(steps, step.to).minus(item)
+    item.home == step.from and shelf.broken_limit(others, item) is none
+  })
+}
+
+fn Layout.load_after(self, steps: [Step], shelf: Name) -> Load {
+  claim result.width.units == @width_after(steps, shelf)
+  claim result.weight.units == @weight_after(steps, shelf)
+
+  var load = Load {}
+  for _, item in @items {
+    if item.home == shelf { load = load.plus(item) }
+  }
+
+  for step in steps {
+    item = @items.get(step.item) else continue
+    if step.to == shelf { load = load.plus(item) }
+    if step.from == shelf { load = load.minus(item) }
+  }
+
+  load
 }
 
 // Each item is where its step starts, and the shelf that it goes to can take it, along with what

@@ -32,6 +32,14 @@ test "two items on full shelves can swap, but neither can move alone" {
   expect before.after(steps[..1], day(0)) fails Misfit.over_limit("jam", "B", :width)
 }
 
+test "a move can be made just if the layout after it is accepted" {
+  before = fixtures.random_basis(each(0..5)).layout
+  for steps in fixtures.every_move(before) {
+    after: Layout? = before.after(steps, day(0)) catch _ { none }
+    expect before.can_make(steps) == (after is not none)
+  }
+}
+
 test "a step has to start where its item is" {
   before = one_aisle([("tea", item_on("A"))])
   step = Step { item: "tea", from: "B", to: "C" }

@@ -127,7 +127,7 @@ fn Basis.judge(self, earlier: [Choice], steps: [Step]) -> Choice? {
 
   labor = @site.labor(@layout, steps)
   saved_on_sample = min(@saving([], steps), @saving(earlier, steps))
-  if not @repays(saved_on_sample, labor) or not @layout.can_make(steps, @today) { return none }
+  if not @repays(saved_on_sample, labor) or not @layout.can_make(steps) { return none }
   Choice { steps: copy steps, labor, saved_on_sample }
 }
 

@@ -43,7 +43,7 @@ pub fn Site.reach_time(self, level: Level) -> Seconds {
 // Returns how long an order takes once these steps have been made. The picker leaves the desk,
 // visits the shelves in pick-list order, reaches once for each item and walks back.
 pub fn Site.pick_time(self, layout: Layout, steps: [Step], order: [Name]) -> Seconds {
-  var route = List<Shelf>()
+  var route = List<read Shelf>()
   for name in order {
     item = layout.items.get(name) else continue  // It has been retired since it was ordered.
     home = steps.last_where(step => step.item == name)?.to else item.home
