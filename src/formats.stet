@@ -164,6 +164,13 @@ pub fn write_items(layout: Layout) -> Text {
   out.take_text()
 }
 
+pub fn write_misplaced(layout: Layout) -> Text {
+  var out = csv.Writer.for_programs(',', line_ending: :lf)
+  out.write_row(["item", "shelf", "reason"])
+  for found in layout.misplaced() { out.write_row([found.item, found.shelf, found.reason.name]) }
+  out.take_text()
+}
+
 // One mistyped year would fade all that's remembered, so a date after today is refused.
 pub fn read_orders(text: Str, today: Date) -> List<OrderLine> {
   if text.trim_prefix(byte_order_mark).is_blank() { return [] }  // A day may have no orders.

@@ -6,9 +6,9 @@ import time { Date }
 import zone
 import ./formats { BadInput, ItemFile, ShelfFile }
 import ./history { Intake, OrderLine }
-import ./layout { Item, Layout, Misfit }
+import ./layout { Item, Layout, Misfit, Step }
 import ./payback { MoveCount }
-import ./sheet { Format, Sheet }
+import ./sheet { Format, Sheet, misplaced_note }
 import ./site { Days, Site }
 import ./store { Unusable }
 import ./units { Name }
@@ -25,6 +25,7 @@ type Command =
   | night(Night)  // learn the day's orders, confirm the moves that were made, and list new ones
   | moved(Moved)  // record moves that weren't on a list
   | layout        // print every item and its home, as CSV
+  | misplaced     // print the items whose shelf is closed or in the wrong zone, as CSV
 
 data Setup {
   site: cli.File,     // the aisle map and settings, as JSON
@@ -88,14 +89,15 @@ fn main() -> u8 {
 fn run(options: Options) -> Output {
   path: Path = options.data?.path() else "warehouse.data"
   match options.command {
-    :setup(files) => Output { text: set_up(path, files) }
+    :setup(files) => set_up(path, files)
     :night(night) => run_night(path, night)
-    :moved(moved) => Output { text: record_moves(path, moved) }
+    :moved(moved) => record_moves(path, moved)
     :layout => Output { text: formats.write_items(store.load(path).layout) }
+    :misplaced => Output { text: formats.write_misplaced(store.load(path).layout) }
   }
 }
 
-fn set_up(path: Path, files: Setup) -> Text {
+fn set_up(path: Path, files: Setup) -> Output {
   claim before take_stock(_, asked, _, _, _) { asked.retire == files.retire }
   claim never uses Warehouse.restock except [take_stock]
 
@@ -115,7 +117,7 @@ fn take_stock(
   site: Site,
   shelf_file: ShelfFile,
   item_file: ItemFile,
-) -> Text {
+) -> Output {
   // An item keeps its home and its rest, unless it's left out and that was asked for.
   claim every name, known in (old house).layout.items {
     if house.layout.items.get(name) is some(item) {
@@ -138,7 +140,10 @@ fn take_stock(
 
   before = copy house.layout
   house.restock(site, shelves, items)
-  describe_restock(before, house.layout, items)
+  Output {
+    text: describe_restock(before, house.layout, items),
+    notes: misplaced_note(house.layout),
+  }
 }
 
 fn describe_restock(before: Layout, after: Layout, listed: Map<Name, Item>) -> Text {
@@ -273,7 +278,7 @@ fn describe_night(confirmed: Int, intake: Intake) -> List<Text> {
   notes
 }
 
-fn record_moves(path: Path, moved: Moved) -> Text {
+fn record_moves(path: Path, moved: Moved) -> Output {
   // It records the pairs on the command line, all of them and no others.
   claim before Warehouse.record_moves(_, homes, _) {
     every at in 0..moved.homes.size / 2 {
@@ -296,7 +301,13 @@ fn record_moves(path: Path, moved: Moved) -> Text {
     homes[pair[0]] = pair[1]
   }
 
-  steps = store.change(path, if_missing: none, (edit house) => house.record_moves(homes, date))
+  store.change(path, if_missing: none, (edit house) => {
+    steps = house.record_moves(homes, date)
+    Output { text: describe_moved(steps), notes: misplaced_note(house.layout) }
+  })
+}
+
+fn describe_moved(steps: [Step]) -> Text {
   if steps.is_empty() { return "That was known already.\n" }
   steps.map(step => "Moved {step.item} from {step.from} to {step.to}.\n").join("")
 }

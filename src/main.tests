@@ -269,6 +269,53 @@ test "moves that staff chose are recorded if they fit, and then rest" with scena
   })
 }
 
+fn misplaced_are(rows: Str) -> Bool {
+  run_command("misplaced") == CommandResult { stdout: "item,shelf,reason\n{rows}" }
+}
+
+fn count_of(misplaced: Int) -> Text {
+  "Misplaced items: {misplaced} (see shelf-moves misplaced).\n"
+}
+
+test "setup and moved accept misplaced items, and note how many there are" with scenarios {
+  with_warehouse(() => {
+    expect misplaced_are("")
+    write_shelves_with(["zone,closed", "cold,", ",", ",", "cold,yes"])
+    write_items_with([",", "cold,yes", ",", ","])
+    expect run_command(setup) == CommandResult {
+      stdout: "Saved 4 items on 4 shelves: 0 new, 0 retired.\n",
+      stderr: "shelf-moves: {count_of(3)}",
+    }
+
+    expect misplaced_are("oil,A,zone\ncup,B,zone\ntea,D,closed\n")
+
+    for stdout in [
+      "Moved cup from B to A.\nMoved oil from A to B.\n",
+      "That was known already.\n",
+    ] {
+      expect run_command("moved cup A oil B")
+        == CommandResult { stdout, stderr: "shelf-moves: {count_of(1)}" }
+    }
+
+    expect run_command("layout").stdout.contains("cup,A,100.0,50.0,50.0,10.000,,cold,yes\n")
+    expect run_command("moved jam D tea C").exit_code == 0 and misplaced_are("jam,D,closed\n")
+    expect run_command("moved oil D") == refused(1, "jam would put shelf D over its width limit")
+  })
+}
+
+test "a move that was listed before a pin or a closure can still be confirmed" with scenarios {
+  with_warehouse(() => {
+    _ = run_command(first_night)
+    write_shelves_with(["closed", "yes", "", "", "yes"])
+    write_items_with([",", ",", ",", ",yes"])
+    expect run_command(setup).exit_code == 0
+    night = run_command("night --made made.txt")
+    expect night.stderr == "shelf-moves: learned 0 orders and confirmed 1 move\n"
+    expect night.stdout.contains(count_of(2)) and misplaced_are("oil,D,closed\ntea,A,closed\n")
+    expect run_command("layout").stdout.ends_with("tea,A,100.0,50.0,50.0,10.000,,general,yes\n")
+  })
+}
+
 test "an early date on a reported move can't end an earlier move's rest" with scenarios {
   with_warehouse(() => {
     _ = run_command(first_night)
@@ -331,6 +378,7 @@ table Job | arguments: Str {
   by_hand | "moved cup C jam B --date 1999-03-02"
   restock | "setup site.json shelves.csv fewer.csv --retire"
   look    | "layout"
+  audit   | "misplaced"
 }
 
 fn after_first_night(scene: fn()) {

@@ -1,7 +1,7 @@
 // Puts tonight's list into words. Savings are rounded down and labor up, so it never overpromises.
 import markup
 import ./large_type
-import ./layout { Step }
+import ./layout { Layout, Step }
 import ./payback { Basis, Choice }
 import ./units { Seconds }
 import ./warehouse { Plan }
@@ -122,7 +122,14 @@ fn closing_lines(plan: Plan) -> List<Text> {
 
   sample = basis.sample.size.with_noun("order", "orders")
   rate = basis.orders_per_day.text().without_trailing_zeros()
-  [verdict, "Based on a sample of {sample}, and {rate} orders a day.", "Throw away any older list."]
+  evidence = "Based on a sample of {sample}, and {rate} orders a day."
+  [verdict, evidence] + misplaced_note(basis.layout) + ["Throw away any older list."]
+}
+
+// Returns one line, or none if nothing is misplaced.
+pub fn misplaced_note(layout: Layout) -> List<Text> {
+  count = layout.misplaced().size
+  if count == 0 { [] } else { ["Misplaced items: {count} (see shelf-moves misplaced)."] }
 }
 
 fn duration(time: Seconds, rounding: Round) -> Text {

@@ -48,6 +48,18 @@ test "a page shows an item's description as text" {
   expect page.contains("<h2>#7  D ↔ A</h2><p>Take tea (&lt;b&gt; &amp; co) from D to A</p>")
 }
 
+test "every format counts the misplaced items, just before its last line" {
+  var plan = plan_of([swap_of("tea", "D", "oil", "A")][..each(0, 1)])
+  cold = Item { ..item_on("D"), zones: ["cold"] }
+  plan.basis.layout = one_aisle([("oil", item_on("A")), ("tea", cold)])
+  format = each(Format.all)
+  gap = if format == :html { "</p><p>" } else { "\n" }
+  count = "Misplaced items: 1 (see shelf-moves misplaced)."
+  expect Sheet.new(plan)
+    .render(format)
+    .contains("a day.{gap}{count}{gap}Throw away any older list.")
+}
+
 test "an empty list says so" {
   expect Sheet.new(plan_of([])).closing[0]
     == "No move was found that repays its labor within 10 days."
