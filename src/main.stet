@@ -12,7 +12,7 @@ import ./sheet { Format, Sheet, misplaced_note }
 import ./site { Days, Site }
 import ./store { Unusable }
 import ./units { Name }
-import ./warehouse { EmptyZone, TooEarly, UnknownMove, Warehouse }
+import ./warehouse { AlreadyMade, EmptyZone, TooEarly, UnknownMove, Warehouse }
 
 // Learns which goods are picked together, and proposes shelf moves that repay their labor.
 data Options {
@@ -21,11 +21,12 @@ data Options {
 }
 
 type Command =
-  | setup(Setup)  // take in the map, shelves and items, or changes to them
-  | night(Night)  // learn the day's orders, confirm the moves that were made, and list new ones
-  | moved(Moved)  // record moves that weren't on a list
-  | layout        // print every item and its home, as CSV
-  | misplaced     // print the items whose shelf is closed or in the wrong zone, as CSV
+  | setup(Setup)      // take in the map, shelves and items, or changes to them
+  | night(Night)      // learn the day's orders, confirm the moves that were made, and list new ones
+  | moved(Moved)      // record moves that weren't on a list
+  | decline(Decline)  // turn listed moves down, and keep them off the list for a while
+  | layout            // print every item and its home, as CSV
+  | misplaced         // print the items whose shelf is closed or in the wrong zone, as CSV
 
 data Setup {
   site: cli.File,     // the aisle map and settings, as JSON
@@ -48,10 +49,16 @@ data Moved {
   date: Date?,        // when they were moved (default: today)
 } where homes.size > 0 and homes.size % 2 == 0, "name each item, and then its new shelf"
 
+data Decline {
+  numbers: List<Int>,  // the numbers of the moves
+  date: Date?,         // when they were turned down (default: today)
+} where numbers.size > 0, "give the number of a move"
+
 Options is cli.Cli { command as "COMMAND" }
 Setup is cli.Cli { site as "SITE", shelves as "SHELVES", items as "ITEMS" }
 Night is cli.Cli { orders as "ORDERS", format as "--format" }
 Moved is cli.Cli { homes as "ITEM-AND-SHELF" }
+Decline is cli.Cli { numbers as "NUMBER" }
 
 // `notes` go to standard error, so that `text` can go straight to a printer.
 data Output { text: Text, notes: List<Text> = [] }
@@ -92,6 +99,7 @@ fn run(options: Options) -> Output {
     :setup(files) => set_up(path, files)
     :night(night) => run_night(path, night)
     :moved(moved) => record_moves(path, moved)
+    :decline(decline) => Output { text: decline_moves(path, decline) }
     :layout => Output { text: formats.write_items(store.load(path).layout) }
     :misplaced => Output { text: formats.write_misplaced(store.load(path).layout) }
   }
@@ -310,6 +318,34 @@ fn record_moves(path: Path, moved: Moved) -> Output {
 fn describe_moved(steps: [Step]) -> Text {
   if steps.is_empty() { return "That was known already.\n" }
   steps.map(step => "Moved {step.item} from {step.from} to {step.to}.\n").join("")
+}
+
+fn decline_moves(path: Path, decline: Decline) -> Text {
+  date = date_or_today(decline.date)
+  dates = store.change(
+    path,
+    if_missing: none,
+    (edit house) => decline_all(edit house, decline.numbers, date),
+  )
+  dates.map((number, until) => "Declined #{number} until {until}.\n").join("")
+}
+
+// Returns the date from which each move may return, in the order given.
+fn decline_all(edit house: Warehouse, numbers: [Int], date: Date) -> Map<Int, Date> {
+  var dates = Map<Int, Date>()
+  for number in numbers {
+    dates[number] = house.decline(number, date) catch failure {
+      reason = match failure {
+        UnknownMove(_) => "it was never listed"
+        AlreadyMade(_) => "it was already made"
+        TooEarly(early) => early.message()
+      }
+
+      fail Refusal { message: "move {number} can't be declined: {reason}" }
+    }
+  }
+
+  dates
 }
 
 // A date in the future would end every item's rest early.

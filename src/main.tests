@@ -349,6 +349,40 @@ test "a list with an early date doesn't let its moves have one" with scenarios {
   })
 }
 
+test "decline prints each different number once, in the order given" with scenarios {
+  with_warehouse(() => {
+    write_file("jam.csv", orders_for("jam", "1999-03-01"))
+    _ = run_command("{first_night} jam.csv")
+    expect run_command("decline 2 1 2 --date 1999-03-02")
+      == CommandResult { stdout: "Declined #2 until 1999-03-30.\nDeclined #1 until 1999-03-30.\n" }
+
+    until = time.date(Clock.now() + 24h * 28)
+    expect run_command("decline 1").stdout == "Declined #1 until {until}.\n" and homes_are("ABCD")
+  })
+}
+
+test "one bad number or date refuses the whole of a decline" with scenarios {
+  with_warehouse(() => {
+    write_file("jam.csv", orders_for("jam", "1999-03-01"))
+    _ = run_command("{first_night} jam.csv")
+    _ = run_command("night --made made.txt --date 1999-03-02")
+    saved = scenarios.read_file_bytes("warehouse.data")
+    for number in [0, -1, 3, Int.min_value(), Int.max_value()] {
+      expect run_command("decline 2 {number}")
+        == refused(1, "move {number} can't be declined: it was never listed")
+    }
+
+    expect run_command("decline 2 1") == refused(1, "move 1 can't be declined: it was already made")
+    reason = "the date is before it was last listed, on 1999-03-02"
+    expect run_command("decline 2 --date 1999-03-01")
+      == refused(1, "move 2 can't be declined: {reason}")
+    expect run_command("decline 2 --date 9999-12-31")
+      == refused(1, "9999-12-31 is after today, {time.date(Clock.now())}")
+    expect run_command("decline").exit_code == 2 and run_command("decline 2 two").exit_code == 2
+    expect scenarios.read_file_bytes("warehouse.data") == saved
+  })
+}
+
 // The data file after `first_night`, from before a proposal had its list's date.
 const undated_list: [u8] = embed "undated_list.data"
 
@@ -358,6 +392,15 @@ test "an older data file is still read, and its orders rule out an early date" w
     expect run_command("night --made made.txt --date 1999-02-28").exit_code == 1
     expect run_command("night --made made.txt --date 1999-03-01").exit_code == 0
     expect homes_are("DBCA")
+  })
+}
+
+test "a move in an older data file can be declined" with scenarios {
+  with_files(() => {
+    write_file("warehouse.data", undated_list)
+    expect misplaced_are("")
+    expect run_command("decline 1 --date 1999-03-01").stdout == "Declined #1 until 1999-03-29.\n"
+    expect run_command("night --date 1999-03-28 --format plain").stdout.contains("#2  D ↔ B")
   })
 }
 
@@ -376,6 +419,7 @@ table Job | arguments: Str {
   learn   | "night jam.csv --date 1999-03-02"
   confirm | "night --made made.txt --date 1999-03-02"
   by_hand | "moved cup C jam B --date 1999-03-02"
+  decline | "decline 1 --date 1999-03-02"
   restock | "setup site.json shelves.csv fewer.csv --retire"
   look    | "layout"
   audit   | "misplaced"
@@ -402,7 +446,7 @@ test "whatever fails, a night is saved whole or not at all" with scenarios {
 }
 
 test "whatever fails, the other commands are saved whole or not at all" with scenarios {
-  job = each(Job.by_hand, Job.restock)
+  job = each(Job.by_hand, Job.decline, Job.restock)
   after_first_night(() => check_all_or_nothing(job.arguments))
 }
 

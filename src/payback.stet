@@ -3,7 +3,7 @@ import time { Date }
 import ./layout { Item, Layout, Step, are_apart }
 import ./memory { Order, OrdersPerDay }
 import ./site { Days, Site }
-import ./units { Seconds }
+import ./units { Name, Seconds }
 
 pub type MoveCount = Int where it >= 1
 
@@ -15,6 +15,7 @@ pub data Basis {
   orders_per_day: OrdersPerDay,
   today: Date,
   payback_days: Days,
+  declined: Map<Name, Set<Name>> = Map(),  // The shelves that each item mustn't be sent to tonight.
 }
 
 // A swap has two steps, and a move into free room has one.
@@ -23,6 +24,10 @@ pub data Choice { steps: List<Step>, labor: Seconds, saved_on_sample: Seconds }
 // A date in the future counts as recent.
 pub fn Basis.is_resting(self, item: Item) -> Bool {
   item.moved_on is some(date) and time.days_between(date, @today) < @site.rest_days
+}
+
+pub fn Basis.is_declined(self, item: Name, shelf: Name) -> Bool {
+  @declined.get(item) is some(shelves) and shelves.has(shelf)
 }
 
 // Says whether a saving on the sample, scaled up to the period's orders, covers this labor.
@@ -122,7 +127,7 @@ fn Basis.judge(self, earlier: [Choice], steps: [Step]) -> Choice? {
   for step in steps {
     item = @layout.items[step.item]
     if item.is_pinned or @is_resting(item) { return none }
-    if not @layout.shelves[step.to].suits(item) { return none }
+    if not @layout.shelves[step.to].suits(item) or @is_declined(step.item, step.to) { return none }
   }
 
   labor = @site.labor(@layout, steps)

@@ -45,6 +45,17 @@ test "both halves of a swap need a shelf that suits and an item that isn't pinne
   expect basis.choose([steps], 10).size == if is_allowed { 1 } else { 0 }
 }
 
+test "a swap is passed over if either item was declined for its new shelf" {
+  layout = one_aisle([("tea", item_on("C")), ("jam", item_on("A"))])
+  var basis = basis_of(layout, List.filled(9, ["tea"]))
+  steps = swap_of("tea", "C", "jam", "A")
+  step = steps[each(0, 1)]
+  basis.declined.get_or_insert(step.item, Set()).add("B")
+  expect basis.choose([steps], 10).size == 1
+  basis.declined[step.item].add(step.to)
+  expect basis.choose([steps], 10).is_empty()
+}
+
 test "a swap counts what the displaced item loses" {
   layout = one_aisle([("tea", item_on("C")), ("jam", item_on("A"))])
   basis = basis_of(layout, [["tea"], ["tea"], ["tea"], ["jam"], ["tea", "jam"]])

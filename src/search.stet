@@ -113,7 +113,7 @@ fn Floor.best_places(self, mover: Good, hunch: Hunch) -> List<Place> {
 fn Floor.best_place_in(self, bay: Size, mover: Good, hunch: Hunch, gain: F64) -> Place? {
   home = @bays[mover.bay]
   there = @bays[bay]
-  if not there.admits(mover) { return none }
+  if not @may_go(mover, there) { return none }
 
   site = @basis.site
   net_gain = gain - F64(site.carry_time(mover.item, home.shelf, there.shelf))
@@ -125,7 +125,7 @@ fn Floor.best_place_in(self, bay: Size, mover: Good, hunch: Hunch, gain: F64) ->
   for partner, good in there.movable {
     if there.shelf.broken_limit(there.load.minus(good.item), mover.item) is not none { continue }
     if home.shelf.broken_limit(home.load.minus(mover.item), good.item) is not none { continue }
-    if not home.admits(good) { continue }
+    if not @may_go(good, home) { continue }
 
     loss = @cost(good, mover.bay, hunch) - @cost(good, bay, hunch)
     promise = net_gain - loss - F64(site.carry_time(good.item, there.shelf, home.shelf))
@@ -137,7 +137,9 @@ fn Floor.best_place_in(self, bay: Size, mover: Good, hunch: Hunch, gain: F64) ->
   best
 }
 
-fn Bay.admits(self, good: Good) -> Bool { @shelf.suits(good.item) }
+fn Floor.may_go(self, good: Good, bay: Bay) -> Bool {
+  bay.shelf.suits(good.item) and not @basis.is_declined(good.name, bay.name)
+}
 
 // A rough guess, from memory alone, at the seconds that an item would cost if it lived in this bay.
 fn Floor.cost(self, good: Good, bay: Size, hunch: Hunch) -> F64 {

@@ -63,11 +63,12 @@ test "an item joins a companion that's pinned, but not on the room that it takes
   expect found.all(steps => steps == [Step { item: "battery", from: "near", to: "beside" }])
 }
 
-type Obstacle = closed | other_zone | pinned | partner_of_other_zone
+type Obstacle = closed | other_zone | pinned | partner_of_other_zone | declined | partner_declined
 
 // Tea is far away, and 100 shelves are nearer the desk than the only one that it may go to.
 fn crowded_aisle(obstacle: Obstacle) -> Basis {
   var shelves = Map<Name, Shelf>(), items = Map<Name, Item>()
+  var declined = Map<Name, Set<Name>>()
   for stop in 0..100 {
     var shelf = shelf_at(stop, 0, 1)
     match obstacle {
@@ -78,6 +79,11 @@ fn crowded_aisle(obstacle: Obstacle) -> Basis {
         ..item_on("S{stop}"),
         zones: ["cold"],
       }
+      :declined => declined.get_or_insert("tea", Set()).add("S{stop}")
+      :partner_declined => {
+        items["item {stop}"] = item_on("S{stop}")
+        declined.get_or_insert("item {stop}", Set()).add("far")
+      }
     }
 
     shelves["S{stop}"] = shelf
@@ -86,10 +92,10 @@ fn crowded_aisle(obstacle: Obstacle) -> Basis {
   shelves["allowed"] = shelf_at(100, 0, 20)
   shelves["far"] = shelf_at(101, 0, 50)
   items["tea"] = item_on("far")
-  basis_of(Layout.new(shelves, items), List.filled(9, ["tea"]))
+  Basis { ..basis_of(Layout.new(shelves, items), List.filled(9, ["tea"])), declined }
 }
 
-test "an allowed place is found, however many better ones are forbidden" {
+test "an allowed place is found, however many better ones are forbidden or declined" {
   expect search(crowded_aisle(each(Obstacle.all)))
     == [[Step { item: "tea", from: "far", to: "allowed" }]]
 }

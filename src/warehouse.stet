@@ -53,13 +53,15 @@ pub Warehouse is Bytes { is_saved = true }
 pub data Proposal {
   steps: List<Step>,
   is_made: Bool = false,
-  listed_on: Date? = none,  // The latest list that had it. Older data files don't say.
+  listed_on: Date? = none,       // The latest list that had it. Older data files don't say.
+  declined_until: Date? = none,  // No list before this date sends an item where a step does.
 }
 
 // Tonight's list. `numbers` has the number of each of the `choices`.
 pub data Plan { basis: Basis, choices: List<Choice>, numbers: List<Int> }
 
 pub data UnknownMove {}
+pub data AlreadyMade {}
 
 // An item has a zone that no shelf has, which is most likely misspelled.
 pub data EmptyZone { item: Name, zone: Zone }
@@ -150,12 +152,32 @@ pub fn Warehouse.propose(edit self, today: Date, payback_days: Days, most: MoveC
   memory = @history.memory
   orders_per_day = memory.orders_per_day()
   sample = @history.sample.orders()
-  basis = Basis { site: @site, layout: @layout, sample, orders_per_day, today, payback_days }
+  declined = declined_on(@proposals, today)
+  basis = Basis {
+    site: @site,
+    layout: @layout,
+    sample,
+    orders_per_day,
+    today,
+    payback_days,
+    declined,
+  }
 
   choices = basis.choose(search.candidates(basis, memory), most)
   var numbers = List<Int>()
   for choice in choices { numbers.push(@number_for(choice.steps, today)) }
   Plan { basis, choices, numbers }
+}
+
+// Returns the shelves that each item mustn't be sent to by a list of this date.
+fn declined_on(proposals: [Proposal], date: Date) -> Map<Name, Set<Name>> {
+  var declined = Map<Name, Set<Name>>()
+  for proposal in proposals {
+    if not is_later(proposal.declined_until, date) { continue }
+    for step in proposal.steps { declined.get_or_insert(step.item, Set()).add(step.to) }
+  }
+
+  declined
 }
 
 // Either half of a swap may come first.
@@ -275,6 +297,19 @@ pub fn Warehouse.confirm(edit self, number: Int, today: Date) -> Bool {
 
   @proposals[number - 1].is_made = true
   is_news
+}
+
+// Records that staff won't make a listed move, and returns the date from which it may return.
+pub fn Warehouse.decline(edit self, number: Int, today: Date) -> Date {
+  if not 1 <= number <= @proposals.size { fail UnknownMove {} }
+  proposal = @proposals[number - 1]
+  if proposal.is_made { fail AlreadyMade {} }
+  if proposal.listed_on is some(date) and today < date { fail TooEarly.listed(date) }
+
+  var until = today.plus_days(@site.rest_days) else panic("today is long before the year 9999")
+  if proposal.declined_until is some(known) and known > until { until = known }
+  @proposals[number - 1].declined_until = until
+  until
 }
 
 // Records where staff have put items without being asked, and returns the steps that were news.

@@ -118,6 +118,57 @@ test "a move that was reported by hand and then undone isn't made again by its n
   expect house.propose(day(29), 30, 10).numbers == [2]
 }
 
+fn Warehouse.listed_on(edit self, number: Int) -> List<List<Step>> {
+  @propose(day(number), 30, 10).choices.map(choice => choice.steps)
+}
+
+fn Warehouse.set_rest(edit self, rest_days: Days) {
+  @restock(Site { ..plain_site(), rest_days }, @layout.shelves, @layout.items)
+}
+
+test "a declined move gives way to the next best, and returns on its date under its old number" {
+  var house = full_aisle()
+  _ = house.night(0, "tea")
+  expect house.decline(1, day(2)) == day(30) and house.layout == full_aisle().layout
+  expect house.propose(day(30), 30, 10).numbers == [1]
+  expect house.listed_on(each(-5, 2, 29)) == [swap_of("tea", "D", "cup", "B")]
+}
+
+test "a declined item isn't sent to that shelf with another partner" {
+  var house = full_aisle()
+  _ = house.night(0, "tea")
+  _ = house.decline(1, day(0))
+  _ = house.record_moves(Map.of_pairs([("oil", "B"), ("cup", "A")]), day(-99))
+
+  // Tea may not go to A, and oil, which is on B now, may not go to D.
+  expect house.listed_on(27) == [swap_of("tea", "D", "jam", "C")]
+  expect house.listed_on(28) == [swap_of("tea", "D", "cup", "A")]
+}
+
+test "declining again keeps the later date, whatever setup does to the rest" {
+  var house = full_aisle()
+  _ = house.night(0, "tea")
+  expect house.decline(1, day(5)) == day(33) and house.decline(1, day(0)) == day(33)
+  expect house.decline(1, day(6)) == day(34)
+  house.set_rest(1)
+  expect house.decline(1, day(7)) == day(34) and house.propose(day(33), 30, 10).numbers == [2]
+  house.set_rest(36_500)
+  expect house.propose(day(34), 30, 10).numbers == [1]
+}
+
+test "a declined move can be made after all, and even then isn't listed before its date" {
+  var house = full_aisle()
+  _ = house.night(0, "tea")
+  _ = house.decline(1, day(0))
+  expect house.confirm(1, day(1)) and house.home_of("tea") == "A"
+  expect house.decline(1, day(1)) fails AlreadyMade {}
+
+  house.set_rest(1)
+  _ = house.record_moves(Map.of_pairs([("tea", "D"), ("oil", "A")]), day(1))
+  expect house.listed_on(27) == [swap_of("tea", "D", "cup", "B")]
+  expect house.listed_on(28) == [swap_of("tea", "D", "oil", "A")]
+}
+
 type HalfLife = Int where 1 <= it <= 400
 type Gap = Int where 1 <= it <= 30
 
