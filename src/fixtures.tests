@@ -86,7 +86,7 @@ pub fn random_basis(seed: Int) -> Basis {
 }
 
 // The same, with a third of its shelves cold and some closed, and with items of either zone or
-// both, some of them pinned. Many are misplaced.
+// both, some of them pinned. Many are misplaced, and each has been declined for a few shelves.
 pub fn random_zoned_basis(seed: Int) -> Basis {
   basis = random_basis(seed)
   var rng = random.stream(seed, 1), shelves = copy basis.layout.shelves
@@ -106,7 +106,12 @@ pub fn random_zoned_basis(seed: Int) -> Basis {
     item.is_pinned = rng.chance(0.15)
   }
 
-  Basis { ..basis, layout: Layout.new(shelves, items) }
+  var declined = Map<Name, Set<Name>>()
+  for name, _ in items {
+    declined[name] = Set.of(List.filled_by(4, _ => copy shelves.key_at(rng.below(18))))
+  }
+
+  Basis { ..basis, layout: Layout.new(shelves, items), declined }
 }
 
 // Every swap and every move to another shelf, whether or not it fits.

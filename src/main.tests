@@ -108,13 +108,13 @@ test "a setup that would break a limit or take away a home changes nothing" with
 }
 
 // Adds columns to the shelves' file. The cells are those of the header, and then of A to D.
-fn write_shelves_with(cells: [Str]) {
+fn write_shelves_with(cells: [Text]) {
   rows = shelves.lines()
   write_file("shelves.csv", List.filled_by(rows.size, at => "{rows[at]},{cells[at]}\n").join(""))
 }
 
 // Writes an items' file for oil, cups, jam and tea, with these cells for `zones` and `pinned`.
-fn write_items_with(cells: [Str]) {
+fn write_items_with(cells: [Text]) {
   rows = items_on("ABCD").lines()[1..].map(row => "{row.trim_suffix("general,no")}")
   write_file("items.csv", item_header + List.filled_by(4, at => "{rows[at]}{cells[at]}\n").join(""))
 }
@@ -605,16 +605,30 @@ type Good = oil | cup | jam | tea
 type Fortnight = Int where 0 <= it <= 5
 type MoveNumber = Int where 1 <= it <= 4
 
+type Position = Int where 0 <= it <= 3
+
+// Which shelf is closed, and which item is pinned. The cold shelf suits only the cold item, which
+// may go anywhere else too.
+data Rules { closed: Position? = none, pinned: Good? = none, cold: (Position, Good)? = none }
+
 // Each has its own date, so a run is often dated before the one ahead of it.
 type Action =
   | sell(Good, Fortnight)
   | tick(MoveNumber, Fortnight)
   | swap_by_hand(Good, Good, Fortnight)
+  | decline(MoveNumber, Fortnight)
+  | set_up(Rules)
 
-type Actions = List<Action> where it.size <= 12
+type Actions = List<Action> where it.size <= 20
 
 data Carry { item: Text, from: Text, to: Text }
-data Ticket { carries: List<Carry>, last_listed: Int, is_made: Bool = false }
+
+data Ticket {
+  carries: List<Carry>,
+  last_listed: Int,
+  is_made: Bool = false,
+  declined_until: Int = 0,
+}
 
 // What a clerk would know from the printed lists and NOTES.md alone. Dates are in fortnights.
 data Clerk {
@@ -622,10 +636,37 @@ data Clerk {
   last_moved: Map<Text, Int> = Map(),
   last_orders: Int = 0,
   tickets: Map<Int, Ticket> = Map(),
+  rules: Rules = Rules {},
 }
 
 fn date_of(when: Int) -> Text {
   "{time.Date.of(1999, 3, 1)?.plus_days(14 * when) else panic("the day is in range")}"
+}
+
+fn Rules.objection(self, item: Str, shelf: Str) -> Text? {
+  position = "ABCD".find(shelf[0])
+  if @closed == position { return "closed" }
+  if @cold is some((cold, good)) and cold == position and good.name != item { return "zone" }
+  none
+}
+
+// Returns the item's `zones` and `pinned`, as `layout` prints them.
+fn Rules.cells(self, good: Good) -> Text {
+  zones = if @cold?.1 == good { "cold|general" } else { "general" }
+  "{zones},{if @pinned == good { "yes" } else { "no" }}"
+}
+
+fn Clerk.check_layout(self) {
+  var layout: Text = item_header, misplaced = ""
+  for good in Good.all {
+    home = @homes[good.name]
+    layout += "{good.name},{home},100.0,50.0,50.0,10.000,,{@rules.cells(good)}\n"
+    if @rules.objection(good.name, home) is some(reason) {
+      misplaced += "{good.name},{home},{reason}\n"
+    }
+  }
+
+  expect run_command("layout") == CommandResult { stdout: layout } and misplaced_are(misplaced)
 }
 
 fn Clerk.read_list(edit self, printed: CommandResult, when: Int) {
@@ -637,6 +678,13 @@ fn Clerk.read_list(edit self, printed: CommandResult, when: Int) {
       if line.words().list() is ["Take", item, "from", from, "to", to] {
         expect @homes[item] == from
         expect when - (@last_moved.get(item) else -2) >= 2
+        expect @rules.pinned?.name != item and @rules.objection(item, to) is none
+        for _, ticket in @tickets {
+          if ticket.carries.any(carry => carry.item == item and carry.to == to) {
+            expect when >= ticket.declined_until
+          }
+        }
+
         carries.push(Carry { item, from, to })
       }
     }
@@ -695,6 +743,29 @@ fn Clerk.follow(edit self, action: Action) {
       night = run_command("night --made made.txt --date {date_of(when)} --format plain")
       if @tick(number, when) { @read_list(night, when) } else { expect night.exit_code == 1 }
     }
+    :decline(number, when) => {
+      declined = run_command("decline {number} --date {date_of(when)}")
+      if edit @tickets.get(number) is some(ticket)
+          and not ticket.is_made
+          and when >= ticket.last_listed {
+        ticket.declined_until = max(ticket.declined_until, when + 2)
+        expect declined == CommandResult {
+          stdout: "Declined #{number} until {date_of(ticket.declined_until)}.\n",
+        }
+      } else {
+        expect declined.exit_code == 1
+      }
+    }
+    :set_up(rules) => {
+      cells = List.filled_by(4, at => {
+        "{if rules.cold?.0 == at { "cold" } else { "" }},{if rules.closed == at { "yes" } else { "" }}"
+      })
+
+      write_shelves_with(["zone,closed"] + cells)
+      write_items_with(Good.all.map(good => rules.cells(good)))
+      expect run_command(setup).exit_code == 0
+      @rules = rules
+    }
     :swap_by_hand(first, second, when) => if first != second {
       (a, b) = (first.name, second.name)
       carries = [
@@ -726,7 +797,7 @@ test "with dates in any order, the program agrees with a clerk who reads its lis
     expect clerk.tickets.has(1)
     for action in actions {
       clerk.follow(action)
-      expect homes_are(clerk.homes.values().join(""))
+      clerk.check_layout()
     }
   })
 }

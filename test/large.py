@@ -23,3 +23,25 @@ for date in ["2020-03-01", "2020-03-02"]:
 run("moved", *[name for _, steps in moves for item, _, target in steps for name in (item, target)])
 house.check_limits(house.homes)
 assert dict(row.split(",")[:2] for row in run("layout").splitlines()[1:]) == house.homes
+
+# Then ten aisles are chilled, and staff turn down two long lists.
+house.add_rules(chilled_aisles=10)
+run("setup", "site.json", "shelves.csv", "items.csv")
+objections = [(item, home, house.objection(item, home)) for item, home in house.homes.items()]
+misplaced = [",".join(row) for row in objections if row[2]]
+assert run("misplaced").splitlines() == ["item,shelf,reason", *misplaced]
+
+declined = set()
+for _ in range(2):
+    sheet = run("night", "--moves", "200", "--date", "2020-03-03", "--format", "plain")
+    assert f"Misplaced items: {len(misplaced)} (" in sheet
+    moves = listed_moves(sheet)
+    assert len(moves) == 200
+    sent = {(item, target) for _, steps in moves for item, _, target in steps}
+    assert all(house.items[item]["pinned"] == "no" and not house.objection(item, to) for item, to in sent)
+    assert not sent & declined
+    declined |= sent
+    printed = run("decline", *[number for number, _ in moves], "--date", "2020-03-03")
+    assert printed.splitlines() == [f"Declined #{number} until 2020-03-31." for number, _ in moves]
+
+assert dict(row.split(",")[:2] for row in run("layout").splitlines()[1:]) == house.homes

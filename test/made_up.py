@@ -22,6 +22,13 @@ def write_csv(name, header, rows):
         file.writelines(",".join(map(str, row)) + "\n" for row in rows)
 
 
+def add_columns(name, columns, records):
+    with open(name) as file:
+        header, *rows = file.read().splitlines()
+    rows = [[row, *map(record.get, columns)] for row, record in zip(rows, records, strict=True)]
+    write_csv(name, ",".join([header, *columns]), rows)
+
+
 def listed_moves(sheet):
     """Returns each move's number and its steps, which are (item, from, to)."""
     blocks = re.findall(r"^#(\d+) .*\n((?:  .*\n)+)", sheet, re.M)
@@ -62,6 +69,23 @@ class Warehouse:
             draw = self.random.randint
             self.items[item] = dict(width=draw(30, 50), height=draw(10, height), kg=draw(1, max_kg // 2))
             self.homes[item] = name
+
+    def add_rules(self, chilled_aisles):
+        """Chills the first aisles and most of their goods, closes a few shelves and pins a few items."""
+        for shelf in self.shelves.values():
+            shelf["zone"] = "chilled" if shelf["aisle"] < chilled_aisles else "general"
+            shelf["closed"] = "yes" if self.random.random() < 0.05 else "no"
+        for name, item in self.items.items():
+            here = self.shelves[self.homes[name]]["zone"]
+            item["zones"] = self.random.choices([here, "chilled|general", "chilled"], [90, 8, 2])[0]
+            item["pinned"] = "yes" if self.random.random() < 0.1 else "no"
+        add_columns("shelves.csv", ["zone", "closed"], self.shelves.values())
+        add_columns("items.csv", ["zones", "pinned"], self.items.values())
+
+    def objection(self, item, shelf):
+        if self.shelves[shelf]["closed"] == "yes":
+            return "closed"
+        return None if self.shelves[shelf]["zone"] in self.items[item]["zones"].split("|") else "zone"
 
     def write_files(self, aisles, settings):
         aisle_map = {
