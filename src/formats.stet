@@ -92,25 +92,56 @@ pub fn read_items(text: Str) -> ItemFile {
 
 // A poor export mustn't wipe the rules, so a known shelf keeps its value where a column is missing.
 pub fn ShelfFile.filled_from(self, saved: Layout) -> Map<Name, Shelf> {
-  var shelves = copy @shelves
-  for name, edit shelf in shelves {
-    known = saved.shelves.get(name) else continue
-    if not @has_zone { shelf.zone = known.zone }
-    if not @has_closed { shelf.is_closed = known.is_closed }
+  claim @rules_are_in(result, saved)
+
+  var shelves = Map<Name, Shelf>()
+  for name, given in @shelves {
+    known = saved.shelves.get(name) else given
+    shelves[name] = Shelf {
+      ..given,
+      zone: if @has_zone { given.zone } else { known.zone },
+      is_closed: if @has_closed { given.is_closed } else { known.is_closed },
+    }
   }
 
   shelves
 }
 
 pub fn ItemFile.filled_from(self, saved: Layout) -> Map<Name, Item> {
-  var items = copy @items
-  for name, edit item in items {
-    known = saved.items.get(name) else continue
-    if not @has_zones { item.zones = known.zones }
-    if not @has_pinned { item.is_pinned = known.is_pinned }
+  claim @rules_are_in(result, saved)
+
+  var items = Map<Name, Item>()
+  for name, given in @items {
+    known = saved.items.get(name) else given
+    items[name] = Item {
+      ..given,
+      zones: if @has_zones { given.zones } else { known.zones },
+      is_pinned: if @has_pinned { given.is_pinned } else { known.is_pinned },
+    }
   }
 
   items
+}
+
+pub spec fn ShelfFile.rules_are_in(self, shelves: Map<Name, Shelf>, saved: Layout) -> Bool {
+  every name, given in @shelves {
+    known = saved.shelves.get(name) else given
+    shelves.get(name) is some(shelf)
+      and shelf.zone == (if @has_zone { given.zone } else { known.zone })
+      and shelf.is_closed == (if @has_closed { given.is_closed } else { known.is_closed })
+      and shelf == Shelf { ..given, zone: shelf.zone, is_closed: shelf.is_closed }
+  }
+}
+
+pub spec fn ItemFile.rules_are_in(self, items: Map<Name, Item>, saved: Layout) -> Bool {
+  every name, given in @items {
+    known = saved.items.get(name) else given
+    items.get(name) is some(item)
+      and item.zones == (if @has_zones { given.zones } else { known.zones })
+      and item.is_pinned == (if @has_pinned { given.is_pinned } else { known.is_pinned })
+      and item.size == given.size
+      and item.weight == given.weight
+  }
 }
 
 fn read_zone(cell: Str) -> Zone {

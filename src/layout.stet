@@ -118,6 +118,17 @@ pub data Misplaced { item: Name, shelf: Name, reason: Unsuited }
 pub type Unsuited = closed | zone
 
 pub fn Layout.misplaced(self) -> List<Misplaced> {
+  claim every name, item in @items {
+    @welcomes(item.home, item) or result.any(found => found.item == name)
+  }
+
+  claim every found in result {
+    @items.get(found.item) is some(item)
+      and item.home == found.shelf
+      and not @welcomes(item.home, item)
+      and (found.reason == :closed) == @shelves[item.home].is_closed
+  }
+
   var found = List<Misplaced>()
   for name, item in @items {
     shelf = @shelves[item.home]
@@ -128,6 +139,18 @@ pub fn Layout.misplaced(self) -> List<Misplaced> {
   }
 
   found
+}
+
+// The shelf suits the item. Claims use this, so that they don't share a slip with `Shelf.suits`.
+pub spec fn Layout.welcomes(self, name: Name, item: Item) -> Bool {
+  @shelves.get(name) is some(shelf)
+    and not shelf.is_closed
+    and any zone in item.zones { zone == shelf.zone }
+}
+
+// A list may ask for this step, as far as pins, zones and closed shelves go.
+pub spec fn Layout.allows(self, step: Step) -> Bool {
+  @items.get(step.item) is some(item) and not item.is_pinned and @welcomes(step.to, item)
 }
 
 pub fn Load.plus(self, item: Item) -> Load {

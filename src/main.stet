@@ -72,6 +72,7 @@ claim never uses Warehouse.new except [set_up]
 claim never uses Warehouse.restock except [set_up]
 claim never uses Warehouse.confirm except [run_night]
 claim never uses Warehouse.record_moves except [record_moves]
+claim never uses Warehouse.decline except [decline_all]
 
 fn main() -> u8 {
   options = cli.read<Options>("shelf-moves", reject_repeats: true) catch e { return cli.report(e) }
@@ -133,6 +134,12 @@ fn take_stock(
     } else {
       files.retire and not item_file.items.has(name)
     }
+  }
+
+  // Each rule is the file's, unless the file lacks its column and there's a saved one.
+  claim if succeeds {
+    shelf_file.rules_are_in(house.layout.shelves, (old house).layout)
+      and item_file.rules_are_in(house.layout.items, (old house).layout)
   }
 
   shelves = shelf_file.filled_from(house.layout)
@@ -321,6 +328,10 @@ fn describe_moved(steps: [Step]) -> Text {
 }
 
 fn decline_moves(path: Path, decline: Decline) -> Text {
+  claim before decline_all(_, numbers, date) {
+    numbers == decline.numbers and date_or_today(decline.date) returned date
+  }
+
   date = date_or_today(decline.date)
   dates = store.change(
     path,
@@ -332,8 +343,23 @@ fn decline_moves(path: Path, decline: Decline) -> Text {
 
 // Returns the date from which each move may return, in the order given.
 fn decline_all(edit house: Warehouse, numbers: [Int], date: Date) -> Map<Int, Date> {
+  claim identical(house.layout, (old house).layout)
+
+  // It declines the numbers that it was given, all of them and no others, until the dates it
+  // returns.
+  claim before Warehouse.decline(_, number, on) { numbers.has(number) and on == date }
+  claim if succeeds {
+    every number in numbers { result.has(number) }
+  }
+
+  claim if succeeds {
+    every number, until in result { house.proposals.get(number - 1)?.declined_until == until }
+  }
+
   var dates = Map<Int, Date>()
   for number in numbers {
+    invariant every done, until in dates { house.proposals.get(done - 1)?.declined_until == until }
+
     dates[number] = house.decline(number, date) catch failure {
       reason = match failure {
         UnknownMove(_) => "it was never listed"

@@ -100,6 +100,13 @@ pub fn Basis.choose(self, candidates: [List<Step>], most: MoveCount) -> List<Cho
     every step in choice.steps { has_rested(self, step) }
   }
 
+  // No pinned item moves, and none goes to a shelf that doesn't suit it or was declined for it.
+  claim every choice in result {
+    every step in choice.steps {
+      @layout.allows(step) and not @is_declined(step.item, step.to)
+    }
+  }
+
   // Each move fits by itself, and no two touch the same shelf, so staff can skip any of them.
   claim every choice in result { @layout.fits(choice.steps) }
   claim every at, choice in result {
@@ -124,16 +131,19 @@ spec fn has_rested(basis: Basis, step: Step) -> Bool {
 
 fn Basis.judge(self, earlier: [Choice], steps: [Step]) -> Choice? {
   if earlier.any(choice => shares_a_shelf(choice.steps, steps)) { return none }
-  for step in steps {
-    item = @layout.items[step.item]
-    if item.is_pinned or @is_resting(item) { return none }
-    if not @layout.shelves[step.to].suits(item) or @is_declined(step.item, step.to) { return none }
-  }
+  if steps.any(step => @is_resting(@layout.items[step.item]) or @forbids(step)) { return none }
 
   labor = @site.labor(@layout, steps)
   saved_on_sample = min(@saving([], steps), @saving(earlier, steps))
   if not @repays(saved_on_sample, labor) or not @layout.can_make(steps) { return none }
   Choice { steps: copy steps, labor, saved_on_sample }
+}
+
+fn Basis.forbids(self, step: Step) -> Bool {
+  claim result == (not @layout.allows(step) or @is_declined(step.item, step.to))
+
+  item = @layout.items[step.item]
+  item.is_pinned or not @layout.shelves[step.to].suits(item) or @is_declined(step.item, step.to)
 }
 
 fn shares_a_shelf(first: [Step], second: [Step]) -> Bool {

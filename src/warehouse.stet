@@ -27,6 +27,13 @@ pub type Warehouse {
   claim every method { keeps_rests(old @layout, @layout) }
   // A number keeps its move for good, and a move that was made is never open again.
   claim every method { keeps_numbers(old @proposals, @proposals) }
+  // Only declining sets the date from which a move may return, and that's never brought forward.
+  claim every method { keeps_declines(old @proposals, @proposals) }
+  claim every method except [decline] {
+    every at, proposal in @proposals {
+      proposal.declined_until == (old @proposals).get(at)?.declined_until
+    }
+  }
   // A move waits until someone reports it.
   claim every method except [confirm, record_moves] {
     every at, proposal in old @proposals { @proposals[at].is_made == proposal.is_made }
@@ -45,6 +52,14 @@ spec fn keeps_numbers(before: [Proposal], after: [Proposal]) -> Bool {
     after[at].steps == proposal.steps
       and (after[at].is_made or not proposal.is_made)
       and if proposal.listed_on is some(then) { after[at].listed_on is some(now) and now >= then }
+  }
+}
+
+spec fn keeps_declines(before: [Proposal], after: [Proposal]) -> Bool {
+  after.size >= before.size and every at, proposal in before {
+    if proposal.declined_until is some(then) {
+      after[at].declined_until is some(now) and now >= then
+    }
   }
 }
 
@@ -134,6 +149,12 @@ pub fn Warehouse.propose(edit self, today: Date, payback_days: Days, most: MoveC
       and every step in choice.steps { not has_moved_since(@layout, step.item, today) }
   }
 
+  claim every choice in result.choices {
+    every step in choice.steps {
+      @layout.allows(step) and not is_barred(old @proposals, step.item, step.to, today)
+    }
+  }
+
   claim every at, choice in result.choices {
     every other in result.choices[..at] { are_apart(other.steps, choice.steps) }
   }
@@ -171,13 +192,46 @@ pub fn Warehouse.propose(edit self, today: Date, payback_days: Days, most: MoveC
 
 // Returns the shelves that each item mustn't be sent to by a list of this date.
 fn declined_on(proposals: [Proposal], date: Date) -> Map<Name, Set<Name>> {
+  claim every item: Name {
+    every shelf: Name {
+      (result.get(item) is some(shelves) and shelves.has(shelf))
+        == is_barred(proposals, item, shelf, date)
+    }
+  }
+
   var declined = Map<Name, Set<Name>>()
-  for proposal in proposals {
+  for at, proposal in proposals {
+    invariant every item: Name {
+      every shelf: Name {
+        (declined.get(item) is some(shelves) and shelves.has(shelf))
+          == is_barred(proposals[..at], item, shelf, date)
+      }
+    }
+
     if not is_later(proposal.declined_until, date) { continue }
-    for step in proposal.steps { declined.get_or_insert(step.item, Set()).add(step.to) }
+    for done, step in proposal.steps {
+      invariant every item: Name {
+        every shelf: Name {
+          (declined.get(item) is some(shelves) and shelves.has(shelf))
+            == (is_barred(proposals[..at], item, shelf, date)
+              or any other in proposal.steps[..done] { other.item == item and other.to == shelf })
+        }
+      }
+
+      declined.get_or_insert(step.item, Set()).add(step.to)
+    }
   }
 
   declined
+}
+
+// A move that would have taken the item to this shelf is declined until after this date.
+spec fn is_barred(proposals: [Proposal], item: Name, shelf: Name, date: Date) -> Bool {
+  any proposal in proposals {
+    proposal.declined_until is some(until)
+      and date < until
+      and any step in proposal.steps { step.item == item and step.to == shelf }
+  }
 }
 
 // Either half of a swap may come first.
@@ -301,6 +355,28 @@ pub fn Warehouse.confirm(edit self, number: Int, today: Date) -> Bool {
 
 // Records that staff won't make a listed move, and returns the date from which it may return.
 pub fn Warehouse.decline(edit self, number: Int, today: Date) -> Date {
+  claim if fails { identical(self, old self) }
+  claim succeeds
+    == (1 <= number <= (old @proposals).size
+      and not (old @proposals)[number - 1].is_made
+      and not is_later((old @proposals)[number - 1].listed_on, today))
+
+  // The answer is `rest_days` from today, or an earlier answer if that's later.
+  claim if succeeds {
+    result.day_number() == max(
+      today.day_number() + @site.rest_days,
+      ((old @proposals)[number - 1].declined_until else today).day_number(),
+    )
+  }
+
+  // That's what's saved, and no other move changes.
+  claim if succeeds {
+    @proposals[number - 1] == Proposal { ..(old @proposals)[number - 1], declined_until: result }
+  }
+
+  claim @proposals.size == (old @proposals).size
+  claim every at, proposal in old @proposals { at == number - 1 or @proposals[at] == proposal }
+
   if not 1 <= number <= @proposals.size { fail UnknownMove {} }
   proposal = @proposals[number - 1]
   if proposal.is_made { fail AlreadyMade {} }
@@ -427,9 +503,13 @@ pub fn Warehouse.restock(
       @layout.items.get(name) is some(item)
         and item.size == given.size
         and item.weight == given.weight
+        and item.zones == given.zones
+        and item.is_pinned == given.is_pinned
         and ((old @layout).items.has(name) or item == given)
     }
   }
+
+  claim if succeeds { has_every_zone(@layout) }
 
   var items = Map<Name, Item>()
   for name, item in listed {
@@ -447,9 +527,18 @@ pub fn Warehouse.restock(
   @site = site
 }
 
+spec fn has_every_zone(layout: Layout) -> Bool {
+  every _, item in layout.items {
+    every zone in item.zones {
+      any _, shelf in layout.shelves { shelf.zone == zone }
+    }
+  }
+}
+
 fn check_zones(layout: Layout) {
-  var zones = Set<Zone>()
-  for _, shelf in layout.shelves { zones.add(shelf.zone) }
+  claim succeeds == has_every_zone(layout)
+
+  zones = Set.of(layout.shelves.map((_, shelf) => shelf.zone))
   for name, item in layout.items {
     for zone in item.zones {
       if not zones.has(zone) { fail EmptyZone { item: name, zone } }
