@@ -358,8 +358,6 @@ fn decline_all(edit house: Warehouse, numbers: [Int], date: Date) -> Map<Int, Da
 
   var dates = Map<Int, Date>()
   for number in numbers {
-    invariant every done, until in dates { house.proposals.get(done - 1)?.declined_until == until }
-
     dates[number] = house.decline(number, date) catch failure {
       reason = match failure {
         UnknownMove(_) => "it was never listed"

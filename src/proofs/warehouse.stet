@@ -107,8 +107,9 @@ pub fn a_declined_move_stays_away(
   until = house.decline(number, date)
   spec declined = house
   for (site, shelves, items) in setups {
+    // Every method of a Warehouse keeps these, so the same goes for any other command.
     invariant keeps_numbers(declined.proposals, house.proposals)
-    invariant keeps_declines(declined.proposals, house.proposals)
+      and keeps_declines(declined.proposals, house.proposals)
 
     house.restock(site, shelves, items)
   }
