@@ -29,7 +29,9 @@ shelf-moves night orders-01-05.csv --made made.txt --date 2027-01-05
 
 shelf-moves night --format html > list.html   # a page to print, with boxes to tick
 shelf-moves moved K107 A1-3 K130 B4-3         # report moves by item and new shelf
+shelf-moves decline 4                         # keep a move off the list for rest_days
 shelf-moves layout                            # every item's home, as CSV
+shelf-moves misplaced                         # items on a closed shelf or in the wrong zone
 ```
 `night` lists up to 10 moves (`--moves`) that each repay within 30 days (`--payback-days`), in large
 type unless you ask for `--format plain` or `html`. Everything is saved in warehouse.data, or the
@@ -42,10 +44,14 @@ the same name.
 | File | What's in it |
 |-|-|
 | Site | How many meters across the floor each aisle is, how far down the aisles each cross aisle is, and where the packing desk is. The other settings are optional, and the example shows their defaults. |
-| Shelves | `shelf`, `aisle`, `along_m`, `level` (low, middle or high), `width_cm`, `height_cm`, `depth_cm` and `max_kg`. **List them in the order that your pick lists visit them.** |
-| Items | `item`, `shelf`, `width_cm`, `height_cm`, `depth_cm`, `weight_kg` and an optional `description`. Measure all of an item's stock, when it's full. Items on one shelf stand side by side. |
+| Shelves | `shelf`, `aisle`, `along_m`, `level` (low, middle or high), `width_cm`, `height_cm`, `depth_cm` and `max_kg`, and optionally `zone` and `closed`. **List them in the order that your pick lists visit them.** |
+| Items | `item`, `shelf`, `width_cm`, `height_cm`, `depth_cm` and `weight_kg`, and optionally `description`, `zones` and `pinned`. Measure all of an item's stock, when it's full. Items on one shelf stand side by side. |
 | Orders | `date`, `order` and `item`, with a row for each line of an order. A file may cover many days. |
 | Made | The numbers of the moves that were really made, in the order that they were made. |
+
+A list only sends an item to an open shelf in one of its `zones`, such as `chilled|general`, and never moves
+a pinned one. `closed` and `pinned` are `yes` or `no`. A blank cell means the zone `general`, or `no`, but
+leaving a whole column out keeps what's saved. NOTES.md has the details.
 
 ## How it decides
 The memory of popular items and their companions suggests places for each item, and each of those is
@@ -62,10 +68,19 @@ Proved:
 - **Homes and limits.** In any layout that's saved, every item has exactly one home, which exists, and
   no shelf is over its width, height, depth or weight limit. This is checked each time a layout is made
   or loaded, and the check is proved never to pass a bad one or refuse a good one.
-- **What changes the layout.** Learning orders and proposing moves leave it alone. A confirmed move
-  touches only its own items, and does nothing the second time. Items that are reported by hand end up
-  where they were reported, and no others move. `setup` never changes the home of an item that stays,
-  and retires none without `--retire`.
+- **What changes the layout.** Learning orders, proposing moves and declining them leave it alone. A
+  confirmed move touches only its own items, and does nothing the second time. Items that are reported by
+  hand end up where they were reported, and no others move. Neither changes a pin or a zone. `setup` never
+  changes the home of an item that stays, and retires none without `--retire`.
+- **Zones, pins and closed shelves.** No list moves a pinned item, or takes an item to a shelf that's closed
+  or outside its zones. So following any part of a list misplaces nothing, until `setup` changes the rules.
+  `setup` saves the files' rules, and keeps the saved ones where a column is missing. Each `setup` checks
+  that every item's zones have a shelf, and that check is proved right. `misplaced` finds just the items
+  whose home doesn't suit them, each with the right reason.
+- **Declined moves.** `decline` declines all the numbers that it's given, and no others, or else fails. A
+  move can be declined just if it was listed, isn't made, and wasn't last listed after the date. It's
+  declined for `rest_days`, or until an earlier decline's date if that's later, and nothing brings that
+  date forward. No list that's dated before it takes one of the move's items where the move would have.
 - **Numbers.** Each number on a list stands for the move that's described under it, which is waiting to
   be confirmed. It keeps that move on later nights.
 - **Any of a list's moves can be made,** in any order. Each is accepted and keeps the shelves' limits,
@@ -93,8 +108,11 @@ Only tested:
   separate model checks a made-up fortnight, and that its moves also pay on orders that the program
   never saw.
 - That good moves are found. On small warehouses, the search gains at least 90% of what trying every
-  move does.
-- That `moved` and `setup` accept what fits. The proofs say what they do when they accept it.
+  move does, with or without zones, pins and declines. It finds the one allowed shelf behind 100 better
+  ones that are forbidden, and a declined move returns on its date under its old number.
+- That `moved` and `setup` accept what fits, even if it's misplaced or pinned. The proofs say what they do
+  when they accept it.
+- Which columns a file has, the order and the count of misplaced items, and the lines that `decline` prints.
 - The fading, that each order is remembered with the right items, reading the files and printing the list.
 - That what one run saves is what the next one finds. Generated runs, with dates in any order, are
   compared with a model that knows only the commands and the printed lists.

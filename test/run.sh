@@ -38,9 +38,13 @@ expect_text err 'learned 70 orders and confirmed 2 moves'
 expect_exit 0 "$PROGRAM" night --format html
 expect_text out '<h2>#3  B4-3 ↔ A1-3</h2>'
 expect_exit 0 "$PROGRAM" moved K107 A1-3 K130 B4-3
+expect_exit 0 "$PROGRAM" decline 4
+expect_text out 'Declined #4 until '
 expect_exit 0 "$PROGRAM" layout
 expect_text out 'K103,C1-2,'
 expect_text out 'K107,A1-3,'
+expect_exit 0 "$PROGRAM" misplaced
+expect_text out 'item,shelf,reason'
 
 expect_exit 0 "$PROGRAM" --help
 expect_text out usage
