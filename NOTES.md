@@ -1,20 +1,25 @@
 # Notes
 
 ## Open questions
-None.
+- Should a misplaced item get a suggestion while it rests, or for a shelf that was declined for it? The
+  ticket for `--suggest` lifts neither rule 5 nor rule 8, and its rows go to staff, so for now it doesn't. An
+  item that's reported on a wrong shelf therefore has a blank cell for `rest_days`.
+- Should an item that's on the night's list get a suggestion too? For now it does, as the ticket says, so
+  staff may see two shelves for it. There's room for it on either.
 
 ## Rules that must always hold
 1. An item's saved home changes only when someone confirms that it was moved.
 2. Every item has exactly one home, and that shelf exists.
 3. No shelf is given more than it has room for, or more weight than it can bear, whichever of the
-   listed moves are made.
+   last list's moves, and of the suggestions printed after it, are made.
 4. Every move on the list repays its labor within the chosen period, on the sample.
-5. An item that was moved recently isn't asked to move again.
+5. An item that was moved recently isn't asked to move again, by a list or a suggestion.
 6. No order and no move counts twice, and a run that fails or is cut off leaves nothing half saved.
-7. No list moves a pinned item, or takes an item to a shelf that doesn't suit it. A shelf suits an item
-   if it's open and its zone is one of the item's.
-8. No list sends an item where a declined move would have, until the printed date.
+7. No list or suggestion moves a pinned item, or takes an item to a shelf that doesn't suit it. A shelf
+   suits an item if it's open and its zone is one of the item's.
+8. No list or suggestion sends an item where a declined move would have, until the printed date.
 9. Zones, pins, closing a shelf and declining never change an item's saved home.
+10. Asking for suggestions changes nothing that's saved.
 
 ## Other rules
 - A move is a swap of two items, or one item going into a shelf's free room. Items aren't turned
@@ -82,6 +87,21 @@ None.
   closed, and otherwise `zone`.
 - While any item is misplaced, `setup` and `moved` note the count on standard error, and every format of the
   list has it just before "Throw away any older list."
+
+### Suggested shelves
+- `misplaced --suggest` adds `move_to` to the same rows: the shelf that suits the item, has free room for it and
+  is the shortest walk from its home, whatever the level. A tie goes to the first in the shelves file.
+- The cell is blank if the item is pinned or resting, or there's no shelf to offer. That isn't a failure.
+- A suggestion is never a swap, has no number and needn't save any time. It's reported with `moved`.
+- Rows are served from the top, and room that one is offered isn't free for those below. The room that an
+  item would leave isn't free until its move is reported.
+- Nor is the room that the last printed list needs, whatever its date. A swap needs only what it adds to a
+  shelf. Room is held for each item that's still where the list found it, unless its move was made, and even
+  if it was declined. An item may be offered the room that's held for itself.
+- A data file from before `--suggest` doesn't say which list was last, so until the next `night`, room is held
+  for every move that's still waiting.
+- Suggestions aren't saved, so a later list knows nothing of them, and they have to be printed again after it.
+- Rests and declines are judged on today's date, by the machine's clock.
 
 ### Declined moves
 - `decline` prints a line for each different number, in the order given, with its date plus `rest_days`.
