@@ -7,6 +7,7 @@ import ./aisles { AisleMap, Spot }
 import ./history { OrderLine }
 import ./layout { Dimensions, Item, Layout, Level, Shelf }
 import ./site { Site }
+import ./suggest { Suggestion }
 import ./units { Coordinate, Label, Length, Name, Weight, Zone, Zones, general }
 
 const byte_order_mark = "\u{feff}"
@@ -199,6 +200,17 @@ pub fn write_misplaced(layout: Layout) -> Text {
   var out = csv.Writer.for_programs(',', line_ending: :lf)
   out.write_row(["item", "shelf", "reason"])
   for found in layout.misplaced() { out.write_row([found.item, found.shelf, found.reason.name]) }
+  out.take_text()
+}
+
+pub fn write_suggestions(rows: [Suggestion]) -> Text {
+  var out = csv.Writer.for_programs(',', line_ending: :lf)
+  out.write_row(["item", "shelf", "reason", "move_to"])
+  for row in rows {
+    found = row.misplaced
+    out.write_row([found.item, found.shelf, found.reason.name, row.move_to else ""])
+  }
+
   out.take_text()
 }
 

@@ -26,7 +26,7 @@ type Command =
   | moved(Moved)      // record moves that weren't on a list
   | decline(Decline)  // turn listed moves down, and keep them off the list for a while
   | layout            // print every item and its home, as CSV
-  | misplaced         // print the items whose shelf is closed or in the wrong zone, as CSV
+  | misplaced(Audit)  // print items on a closed or wrong-zone shelf, as CSV; --suggest adds a shelf
 
 data Setup {
   site: cli.File,     // the aisle map and settings, as JSON
@@ -54,11 +54,16 @@ data Decline {
   date: Date?,         // when they were turned down (default: today)
 } where numbers.size > 0, "give the number of a move"
 
+data Audit {
+  suggest: Bool,  // add a move_to column: the nearest shelf that suits each item and has room
+}
+
 Options is cli.Cli { command as "COMMAND" }
 Setup is cli.Cli { site as "SITE", shelves as "SHELVES", items as "ITEMS" }
 Night is cli.Cli { orders as "ORDERS", format as "--format" }
 Moved is cli.Cli { homes as "ITEM-AND-SHELF" }
 Decline is cli.Cli { numbers as "NUMBER" }
+Audit is cli.Cli
 
 // `notes` go to standard error, so that `text` can go straight to a printer.
 data Output { text: Text, notes: List<Text> = [] }
@@ -102,7 +107,7 @@ fn run(options: Options) -> Output {
     :moved(moved) => record_moves(path, moved)
     :decline(decline) => Output { text: decline_moves(path, decline) }
     :layout => Output { text: formats.write_items(store.load(path).layout) }
-    :misplaced => Output { text: formats.write_misplaced(store.load(path).layout) }
+    :misplaced(audit) => Output { text: list_misplaced(path, audit) }
   }
 }
 
@@ -370,6 +375,12 @@ fn decline_all(edit house: Warehouse, numbers: [Int], date: Date) -> Map<Int, Da
   }
 
   dates
+}
+
+fn list_misplaced(path: Path, audit: Audit) -> Text {
+  house = store.load(path)
+  if not audit.suggest { return formats.write_misplaced(house.layout) }
+  formats.write_suggestions(house.suggestions())
 }
 
 // A date in the future would end every item's rest early.

@@ -424,6 +424,7 @@ table Job | arguments: Str {
   restock | "setup site.json shelves.csv fewer.csv --retire"
   look    | "layout"
   audit   | "misplaced"
+  suggest | "misplaced --suggest"
 }
 
 fn after_first_night(scene: fn()) {
@@ -598,6 +599,100 @@ test "a first setup with a misspelled zone saves nothing" with scenarios {
     )
     expect run_command(setup) == refused(1, "MILK has the zone frozn, but no shelf does")
     expect scenarios.read_file_bytes("warehouse.data") is none
+  })
+}
+
+const two_aisles = """
+  \{"map": \{
+    "aisles_m": \{"A": 0, "B": 3},
+    "cross_aisles_m": [0, 30],
+    "desk": \{"across_m": 0, "along_m": 0}
+  }}
+  """
+
+const mixed_shelves = """
+  shelf,aisle,along_m,level,width_cm,height_cm,depth_cm,max_kg,zone,closed
+  A0,A,9,middle,100,40,40,50,,yes
+  A1,A,10,middle,50,40,40,50,,yes
+  A2,A,11,middle,60,40,40,50,,
+  A3,A,12,middle,50,25,40,50,,
+  A4,A,13,middle,50,40,25,50,,
+  A5,A,14,middle,100,40,40,50,,
+  A6,A,15,middle,50,40,40,50,chilled,
+  A7,A,16,middle,30,40,40,50,frozen,
+  A8,A,20,low,100,40,40,50,,
+  B6,B,29,middle,50,40,40,50,frozen,
+  B5,B,28,middle,50,40,40,50,,
+  B4,B,27,high,50,40,40,50,chilled,
+  B3,B,25,middle,50,40,40,50,,
+  B2,B,23,middle,50,40,40,50,chilled,
+  B1,B,10,middle,50,40,40,50,,
+  """
+
+const stray_items = """
+  item,shelf,width_cm,height_cm,depth_cm,weight_kg,zones,pinned
+  RICE,A1,50,30,30,10,,
+  SAFE,A0,20,30,30,5,,yes
+  SALT,A2,20,30,30,5,,
+  FLOUR,A5,30,30,30,45,,
+  OATS,A8,50,30,30,40,,
+  MILK,B3,50,30,30,5,chilled,
+  JAM,A7,30,30,30,5,general|chilled,
+  PEAS,B5,50,30,30,5,frozen,
+  ICE,B6,50,30,30,5,frozen,
+  """
+
+// Also checks that asking leaves the data file as it was.
+fn suggestions_are(rows: Str) -> Bool {
+  saved = scenarios.read_file_bytes("warehouse.data")
+  printed = run_command("misplaced --suggest")
+  expect scenarios.read_file_bytes("warehouse.data") == saved
+  printed == CommandResult { stdout: "item,shelf,reason,move_to\n{rows}" }
+}
+
+test "misplaced items are offered the nearest shelves with room, until none is left"
+    with scenarios {
+  with_files(() => {
+    expect tasks.sleep(24h * 365 * 27) == :woke  // The simulated clock starts in 2000.
+    write_file("site.json", two_aisles)
+    write_file("shelves.csv", mixed_shelves)
+    write_file("items.csv", stray_items)
+    expect run_command(setup) == CommandResult {
+      stdout: "Saved 9 items on 15 shelves: 9 new, 0 retired.\n",
+      stderr: "shelf-moves: {count_of(5)}",
+    }
+
+    expect suggestions_are(
+      "RICE,A1,closed,A8\nSAFE,A0,closed,\nMILK,B3,zone,B4\nJAM,A7,zone,A6\nPEAS,B5,zone,\n"
+    )
+    expect misplaced_are(
+      "RICE,A1,closed\nSAFE,A0,closed\nMILK,B3,zone\nJAM,A7,zone\nPEAS,B5,zone\n"
+    )
+    expect run_command("moved RICE A8 JAM A6 --date 2026-03-02") == CommandResult {
+      stdout: "Moved RICE from A1 to A8.\nMoved JAM from A7 to A6.\n",
+      stderr: "shelf-moves: {count_of(3)}",
+    }
+
+    without_ice = stray_items.cut_last('\n').0
+    write_file("items.csv", without_ice.replace("RICE,A1", "RICE,A8").replace("JAM,A7", "JAM,A6"))
+    expect run_command("{setup} --retire") == CommandResult {
+      stdout: "Saved 8 items on 15 shelves: 0 new, 1 retired.\n",
+      stderr: "shelf-moves: {count_of(3)}",
+    }
+
+    expect suggestions_are("SAFE,A0,closed,\nMILK,B3,zone,B4\nPEAS,B5,zone,B6\n")
+    expect run_command("moved MILK B4 PEAS B6 SAFE B1 --date 2026-03-03") == CommandResult {
+      stdout: "Moved MILK from B3 to B4.\nMoved PEAS from B5 to B6.\nMoved SAFE from A0 to B1.\n",
+    }
+
+    expect suggestions_are("")
+  })
+}
+
+test "the help describes --suggest" with scenarios {
+  with_files(() => {
+    expect run_command("--help").stdout.contains("--suggest")
+    expect run_command("misplaced --help").stdout.contains("add a move_to column")
   })
 }
 

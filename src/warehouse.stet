@@ -8,6 +8,7 @@ import ./layout { Item, Layout, Misfit, Shelf, Step, are_apart, is_outcome }
 import ./payback { Basis, Choice, MoveCount }
 import ./search
 import ./site { Days, Site }
+import ./suggest { Suggestion, Terms }
 import ./units { Name, Zone }
 
 pub type Warehouse {
@@ -188,6 +189,10 @@ pub fn Warehouse.propose(edit self, today: Date, payback_days: Days, most: MoveC
   var numbers = List<Int>()
   for choice in choices { numbers.push(@number_for(choice.steps, today)) }
   Plan { basis, choices, numbers }
+}
+
+pub fn Warehouse.suggestions(self) -> List<Suggestion> {
+  Terms { site: @site, layout: @layout }.suggestions()
 }
 
 // Returns the shelves that each item mustn't be sent to by a list of this date.

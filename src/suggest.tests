@@ -1,0 +1,54 @@
+import ./fixtures { item_on, plain_site, shelf_at }
+
+// The items start on X, which is closed, 10 m down the first aisle, and as large as they need.
+fn terms_with(others: List<(Name, Shelf)>, take items: List<(Name, Item)>) -> Terms {
+  var closed = Shelf { ..shelf_at(0, 0, 10), max_weight: 1000, is_closed: true }
+  closed.size.width = 1000
+  var shelves: Map<Name, Shelf> = Map.of_pairs([("X", closed)])
+  for (name, shelf) in others { shelves[name] = Shelf { ..shelf, stop: shelves.size } }
+  Terms { site: plain_site(), layout: Layout.new(shelves, Map.of_pairs(items)) }
+}
+
+// A, B and C are 10, 20 and 30 m from X.
+fn three_shelves() -> List<(Name, Shelf)> {
+  [("A", shelf_at(0, 0, 20)), ("B", shelf_at(0, 0, 30)), ("C", shelf_at(0, 0, 40))]
+}
+
+// Returns each row's shelf, or a dash if it has none.
+fn Terms.cells(self) -> Text { @suggestions().map(row => row.move_to else "-").join(" ") }
+
+test "nearness is the walk round by a cross aisle, and not the straight line" {
+  shelves: List<(Name, Shelf)> = [("behind", shelf_at(0, 1, 10)), ("along", shelf_at(0, 0, 30.99))]
+  expect terms_with(shelves, [("tea", item_on("X")), ("jam", item_on("X"))]).cells()
+    == "along behind"
+}
+
+test "of equally near shelves the first is taken, whatever its level" {
+  first = shelf_at(0, 0, 15, each(layout.Level.all))
+  shelves: List<(Name, Shelf)> = [("B", first), ("A", shelf_at(0, 0, 5))]
+  expect terms_with(shelves, [("tea", item_on("X"))]).cells() == "B"
+}
+
+test "rows share a shelf up to its limits, and no further" {
+  tea = item_on("X", 60, 70)
+  for (jam, cells) in [
+    (item_on("X", 40, 30), "A A"),
+    (item_on("X", 40.1, 30), "A B"),
+    (item_on("X", 40, 30.001), "A B"),
+  ] {
+    expect terms_with(three_shelves(), [("tea", tea), ("jam", jam)]).cells() == cells
+  }
+}
+
+test "a pinned item takes no room, and the last row gets none if it runs out" {
+  safe = Item { ..item_on("X"), is_pinned: true }
+  items: List<(Name, Item)> = [("safe", safe), ("tea", item_on("X")), ("jam", item_on("X"))]
+  expect terms_with([("A", shelf_at(0, 0, 20))], items).cells() == "- A -"
+}
+
+test "the room that a misplaced item would leave isn't offered" {
+  milk = Item { ..item_on("A"), zones: ["cold"] }
+  var shelves = three_shelves()
+  shelves[1].1.zone = "cold"
+  expect terms_with(shelves, [("milk", milk), ("tea", item_on("X"))]).cells() == "B C"
+}
