@@ -380,7 +380,7 @@ fn decline_all(edit house: Warehouse, numbers: [Int], date: Date) -> Map<Int, Da
 fn list_misplaced(path: Path, audit: Audit) -> Text {
   house = store.load(path)
   if not audit.suggest { return formats.write_misplaced(house.layout) }
-  formats.write_suggestions(house.suggestions())
+  formats.write_suggestions(house.suggestions(local_date()))
 }
 
 // A date in the future would end every item's rest early.

@@ -689,6 +689,34 @@ test "misplaced items are offered the nearest shelves with room, until none is l
   })
 }
 
+// Tea is alone, on D, which is closed. B is the nearest shelf to it, and A to the desk.
+fn with_stranded_tea(scene: fn()) {
+  with_files(() => {
+    write_shelves_with(["closed", "", "", "yes", "yes"])
+    write_file("items.csv", "{item_header}tea,D,100,50,50,10,,,\n")
+    expect run_command(setup).exit_code == 0
+    scene()
+  })
+}
+
+test "an item that was put on a wrong shelf gets a suggestion once it has rested" with scenarios {
+  with_stranded_tea(() => {
+    expect run_command("moved tea C").exit_code == 0
+    expect tasks.sleep(24h * 27) == :woke and suggestions_are("tea,C,closed,\n")
+    expect tasks.sleep(24h) == :woke and suggestions_are("tea,C,closed,B\n")
+  })
+}
+
+test "a declined shelf isn't suggested until the printed date" with scenarios {
+  with_stranded_tea(() => {
+    expect run_command(first_night).stdout.contains("Take tea from D to A")
+    write_shelves_with(["closed", "", "yes", "yes", "yes"])
+    expect run_command(setup).exit_code == 0 and run_command("decline 1").exit_code == 0
+    expect tasks.sleep(24h * 27) == :woke and suggestions_are("tea,D,closed,\n")
+    expect tasks.sleep(24h) == :woke and suggestions_are("tea,D,closed,A\n")
+  })
+}
+
 test "the help describes --suggest" with scenarios {
   with_files(() => {
     expect run_command("--help").stdout.contains("--suggest")

@@ -21,10 +21,7 @@ pub data Basis {
 // A swap has two steps, and a move into free room has one.
 pub data Choice { steps: List<Step>, labor: Seconds, saved_on_sample: Seconds }
 
-// A date in the future counts as recent.
-pub fn Basis.is_resting(self, item: Item) -> Bool {
-  item.moved_on is some(date) and time.days_between(date, @today) < @site.rest_days
-}
+pub fn Basis.is_resting(self, item: Item) -> Bool { @site.is_resting(item, @today) }
 
 pub fn Basis.is_declined(self, item: Name, shelf: Name) -> Bool {
   @declined.get(item) is some(shelves) and shelves.has(shelf)

@@ -1,4 +1,4 @@
-import ./fixtures { item_on, plain_site, shelf_at }
+import ./fixtures { day, item_on, plain_site, shelf_at }
 
 // The items start on X, which is closed, 10 m down the first aisle, and as large as they need.
 fn terms_with(others: List<(Name, Shelf)>, take items: List<(Name, Item)>) -> Terms {
@@ -6,7 +6,7 @@ fn terms_with(others: List<(Name, Shelf)>, take items: List<(Name, Item)>) -> Te
   closed.size.width = 1000
   var shelves: Map<Name, Shelf> = Map.of_pairs([("X", closed)])
   for (name, shelf) in others { shelves[name] = Shelf { ..shelf, stop: shelves.size } }
-  Terms { site: plain_site(), layout: Layout.new(shelves, Map.of_pairs(items)) }
+  Terms { site: plain_site(), layout: Layout.new(shelves, Map.of_pairs(items)), today: day(0) }
 }
 
 // A, B and C are 10, 20 and 30 m from X.
@@ -51,4 +51,17 @@ test "the room that a misplaced item would leave isn't offered" {
   var shelves = three_shelves()
   shelves[1].1.zone = "cold"
   expect terms_with(shelves, [("milk", milk), ("tea", item_on("X"))]).cells() == "B C"
+}
+
+test "a resting item is offered nothing and takes no room" {
+  for (moved, cells) in [(-28, "A B"), (-27, "- A"), (0, "- A"), (9999, "- A")] {
+    tea = Item { ..item_on("X"), moved_on: day(moved) }
+    expect terms_with(three_shelves(), [("tea", tea), ("jam", item_on("X"))]).cells() == cells
+  }
+}
+
+test "a shelf that was declined for one item is offered to the next" {
+  var terms = terms_with(three_shelves(), [("tea", item_on("X")), ("jam", item_on("X"))])
+  terms.declined["tea"] = Set.of(["A"])
+  expect terms.cells() == "B A"
 }

@@ -191,8 +191,9 @@ pub fn Warehouse.propose(edit self, today: Date, payback_days: Days, most: MoveC
   Plan { basis, choices, numbers }
 }
 
-pub fn Warehouse.suggestions(self) -> List<Suggestion> {
-  Terms { site: @site, layout: @layout }.suggestions()
+pub fn Warehouse.suggestions(self, today: Date) -> List<Suggestion> {
+  declined = declined_on(@proposals, today)
+  Terms { site: @site, layout: @layout, today, declined }.suggestions()
 }
 
 // Returns the shelves that each item mustn't be sent to by a list of this date.
