@@ -717,6 +717,55 @@ test "a declined shelf isn't suggested until the printed date" with scenarios {
   })
 }
 
+test "room is held for the last list's moves, until another list replaces it" with scenarios {
+  with_stranded_tea(() => {
+    write_shelves_with(["closed", "", "yes", "yes", "yes"])
+    write_file("items.csv", "{item_header}jam,C,100,50,50,10,,,\ntea,D,100,50,50,10,,,\n")
+    expect run_command(setup).exit_code == 0 and suggestions_are("jam,C,closed,A\ntea,D,closed,\n")
+    expect run_command(first_night).stdout.contains("Take tea from D to A")
+    expect suggestions_are("jam,C,closed,\ntea,D,closed,A\n")
+
+    // A declined move may be made after all.
+    expect run_command("decline 1 --date 1999-03-02").exit_code == 0
+    expect suggestions_are("jam,C,closed,\ntea,D,closed,A\n")
+    expect run_command("night --date 1999-03-02").stdout.contains("No move was found")
+    expect suggestions_are("jam,C,closed,A\ntea,D,closed,\n")
+  })
+}
+
+test "the last list is the one that was printed last, whatever its date" with scenarios {
+  with_stranded_tea(() => {
+    write_shelves_with(["closed", "", "yes", "yes", "yes"])
+    write_file("items.csv", "{item_header}jam,C,100,50,50,10,,,\ntea,D,100,50,50,10,,,\n")
+    expect run_command(setup).exit_code == 0 and run_command(first_night).exit_code == 0
+    expect run_command("decline 1 --date 1999-03-01").exit_code == 0
+    write_file("jam.csv", orders_for("jam", "1999-03-02"))
+    expect run_command("night jam.csv --date 1999-03-02").stdout.contains("Take jam from C to A")
+    expect suggestions_are("jam,C,closed,A\ntea,D,closed,\n")
+
+    expect run_command("night --date 1999-04-02").stdout.contains("Take tea from D to A")
+    expect suggestions_are("jam,C,closed,\ntea,D,closed,A\n")
+    expect run_command("night --date 1999-03-03").stdout.contains("Take jam from C to A")
+    expect suggestions_are("jam,C,closed,A\ntea,D,closed,\n")
+  })
+}
+
+test "in an older data file, room is held for every move that's waiting" with scenarios {
+  with_files(() => {
+    // Its move takes tea to A, and oil, which is now retired, to D.
+    write_file("warehouse.data", undated_list)
+    write_shelves_with(["closed", "", "", "yes", ""])
+    write_file(
+      "items.csv",
+      items_on("ABCD").replace("oil,A,100.0", "mug,C,0.1").replace("100.0", "99"),
+    )
+    expect run_command("{setup} --retire").exit_code == 0
+    expect suggestions_are("mug,C,closed,B\njam,C,closed,\n")
+    expect run_command("decline 1").exit_code == 0 and run_command("night").exit_code == 0
+    expect suggestions_are("mug,C,closed,B\njam,C,closed,A\n")
+  })
+}
+
 test "the help describes --suggest" with scenarios {
   with_files(() => {
     expect run_command("--help").stdout.contains("--suggest")

@@ -1,4 +1,4 @@
-import ./fixtures { day, item_on, plain_site, shelf_at }
+import ./fixtures { day, item_on, plain_site, shelf_at, swap_of }
 
 // The items start on X, which is closed, 10 m down the first aisle, and as large as they need.
 fn terms_with(others: List<(Name, Shelf)>, take items: List<(Name, Item)>) -> Terms {
@@ -64,4 +64,61 @@ test "a shelf that was declined for one item is offered to the next" {
   var terms = terms_with(three_shelves(), [("tea", item_on("X")), ("jam", item_on("X"))])
   terms.declined["tea"] = Set.of(["A"])
   expect terms.cells() == "B A"
+}
+
+test "a listed move keeps its room, and frees none" {
+  items: List<(Name, Item)> = [("tea", item_on("X")), ("oil", item_on("A"))]
+  var terms = terms_with(three_shelves(), items)
+  terms.listed = [[Step { item: "oil", from: "A", to: "B" }]]
+  expect terms.cells() == "C"
+}
+
+test "a listed swap keeps only what it adds to each shelf" {
+  // It adds 20 cm to A, which then has 50 free, and 30 kg to B, which then has 60 free.
+  for (tea, cell) in [
+    (item_on("X", 50, 60), "A"),
+    (item_on("X", 50, 60.001), "C"),
+    (item_on("X", 50.1, 60), "C"),
+  ] {
+    oil = item_on("A", 30, 40)
+    var terms = terms_with(three_shelves(), [("tea", tea), ("oil", oil), ("jam", item_on("B", 50))])
+    terms.listed = [swap_of("oil", "A", "jam", "B")]
+    expect terms.cells() == cell
+  }
+}
+
+test "a swap that's half reported keeps room for the other half" {
+  items: List<(Name, Item)> = [
+    ("tea", item_on("X", 60)),
+    ("oil", item_on("B", 50)),
+    ("jam", item_on("B", 50)),
+  ]
+  var terms = terms_with(three_shelves(), items)
+  terms.listed = [swap_of("oil", "A", "jam", "B")]
+  expect terms.cells() == "C"
+}
+
+test "an item may take the room that's held for it, which then counts once" {
+  items: List<(Name, Item)> = [
+    ("rug", item_on("X", 60)),
+    ("tea", item_on("X", 60)),
+    ("jam", item_on("X", 40)),
+  ]
+  var terms = terms_with(three_shelves(), items)
+  terms.listed = [[Step { item: "tea", from: "X", to: "A" }]]
+  expect terms.cells() == "B A A"
+}
+
+test "no room is held for an item that has gone, or on a shelf that has" {
+  var terms = terms_with(three_shelves(), [("tea", item_on("X")), ("oil", item_on("C"))])
+  terms.listed = [
+    [
+      each(
+        Step { item: "retired", from: "B", to: "A" },
+        Step { item: "oil", from: "B", to: "A" },
+        Step { item: "oil", from: "C", to: "removed" },
+      ),
+    ],
+  ]
+  expect terms.cells() == "A"
 }

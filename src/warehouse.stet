@@ -19,6 +19,9 @@ pub type Warehouse {
   // Every move that was ever listed. Its number is its position, counted from 1, so that a number
   // from an old sheet can't be taken for one of tonight's.
   pub readonly proposals: List<Proposal> = [],
+
+  // The numbers on the list that was printed last, whatever its date. Older data files don't say.
+  pub readonly last_list: List<Int>? = none,
 }
   // Learning and proposing never change the layout.
   claim every method except [confirm, record_moves, restock] { identical(@layout, old @layout) }
@@ -188,12 +191,25 @@ pub fn Warehouse.propose(edit self, today: Date, payback_days: Days, most: MoveC
   choices = basis.choose(search.candidates(basis, memory), most)
   var numbers = List<Int>()
   for choice in choices { numbers.push(@number_for(choice.steps, today)) }
+  @last_list = numbers
   Plan { basis, choices, numbers }
 }
 
 pub fn Warehouse.suggestions(self, today: Date) -> List<Suggestion> {
   declined = declined_on(@proposals, today)
-  Terms { site: @site, layout: @layout, today, declined }.suggestions()
+  Terms { site: @site, layout: @layout, today, declined, listed: @still_listed() }.suggestions()
+}
+
+// Returns the last list's moves that aren't made yet. If that list isn't known, any move may be on
+// it.
+fn Warehouse.still_listed(self) -> List<List<Step>> {
+  var moves = List<List<Step>>()
+  for at, proposal in @proposals {
+    is_older = @last_list is some(numbers) and not numbers.has(at + 1)
+    if not proposal.is_made and not is_older { moves.push(proposal.steps) }
+  }
+
+  moves
 }
 
 // Returns the shelves that each item mustn't be sent to by a list of this date.
