@@ -1,4 +1,6 @@
+import random
 import ./fixtures { day, item_on, plain_site, shelf_at, swap_of }
+import ./payback { Basis }
 
 // The items start on X, which is closed, 10 m down the first aisle, and as large as they need.
 fn terms_with(others: List<(Name, Shelf)>, take items: List<(Name, Item)>) -> Terms {
@@ -121,4 +123,77 @@ test "no room is held for an item that has gone, or on a shelf that has" {
     ],
   ]
   expect terms.cells() == "A"
+}
+
+// Up to four moves and swaps that fit, no two of which touch the same shelf.
+fn random_list(layout: Layout, seed: Int) -> List<List<Step>> {
+  var rng = random.stream(seed, 2), moves = fixtures.every_move(layout)
+  rng.shuffle(edit moves)
+  var listed = List<List<Step>>(), touched = Set<Name>()
+  for steps in moves {
+    shelves = [steps[0].from, steps[0].to]
+    if listed.size < 4 and not shelves.any(name => touched.has(name)) and layout.can_make(steps) {
+      listed.push(steps)
+      touched.extend(shelves)
+    }
+  }
+
+  listed
+}
+
+// Tries every mixture of the moves that touch the shelf, and weighs and measures what's then on it.
+fn always_bears(layout: Layout, name: Name, moves: [List<Step>]) -> Bool {
+  shelf = layout.shelves[name]
+  touching = moves.filter(steps => steps.any(step => step.from == name or step.to == name))
+  for mixture in 0..1 << touching.size {
+    var items = copy layout.items
+    for at, steps in touching {
+      if (mixture >> at) % 2 == 0 { continue }
+      for step in steps { items[step.item].home = step.to }
+    }
+
+    there = items.values().filter(item => item.home == name)
+    if there.sum(item => item.size.width) > shelf.size.width
+        or there.sum(item => item.weight) > shelf.max_weight
+        or there.any(item => item.size.height > shelf.size.height)
+        or there.any(item => item.size.depth > shelf.size.depth) {
+      return false
+    }
+  }
+
+  true
+}
+
+fn slow_suggestions(terms: Terms) -> List<Suggestion> {
+  layout = terms.layout
+  var moves = copy terms.listed, rows = List<Suggestion>()
+  for misplaced in layout.misplaced() {
+    (mover, from) = (misplaced.item, misplaced.shelf)
+    item = layout.items[mover]
+    has_rested = (item.moved_on else day(-28)) <= day(-28)
+    offers = layout.shelves.keys().filter(to => {
+      not item.is_pinned
+        and has_rested
+        and not layout.shelves[to].is_closed
+        and item.zones.has(layout.shelves[to].zone)
+        and not terms.declined[mover].has(to)
+        and always_bears(layout, to, moves + [[Step { item: mover, from, to }]])
+    })
+
+    move_to = offers.min_by(to => {
+      shelf = layout.shelves[to]
+      (terms.site.map.distance(layout.shelves[from].spot, shelf.spot), shelf.stop)
+    })
+
+    if move_to is some(to) { moves.push([Step { item: mover, from, to }]) }
+    rows.push(Suggestion { misplaced, move_to })
+  }
+
+  rows
+}
+
+test "each row has the nearest shelf that no mixture of moves can overfill" (seed: Int) {
+  Basis { site, layout, today, declined, .. } = fixtures.random_zoned_basis(seed)
+  terms = Terms { site, layout, today, declined, listed: random_list(layout, seed) }
+  expect terms.suggestions() == slow_suggestions(terms)
 }

@@ -45,3 +45,23 @@ for _ in range(2):
     assert printed.splitlines() == [f"Declined #{number} until 2020-03-31." for number, _ in moves]
 
 assert dict(row.split(",")[:2] for row in run("layout").splitlines()[1:]) == house.homes
+
+# Then an aisle is closed, and staff get suggestions along with a long list.
+house.close_aisle(50)
+run("setup", "site.json", "shelves.csv", "items.csv")
+moves = listed_moves(run("night", "--moves", "200", "--date", "2020-03-03", "--format", "plain"))
+started = time.monotonic()
+header, *rows = [row.split(",") for row in run("misplaced", "--suggest").splitlines()]
+print(f"suggestions for {len(rows)} items took {time.monotonic() - started:.1f} s")
+assert [",".join(row[:3]) for row in [header, *rows]] == run("misplaced").splitlines()
+
+offers = {item: to for item, _, _, to in rows if to}
+assert len(offers) > len(rows) / 2
+assert all(house.items[item]["pinned"] == "no" and not house.objection(item, to) for item, to in offers.items())
+for share in [0, 0.3, 0.7, 1]:
+    homes = after(house.homes, [step for _, steps in moves if house.random.random() < share for step in steps])
+    house.check_limits({**homes, **offers})
+    house.check_limits({**homes, **{item: to for item, to in offers.items() if house.random.random() < 0.5}})
+
+run("moved", *[name for offer in offers.items() for name in offer])
+assert len(run("misplaced").splitlines()) == 1 + len(rows) - len(offers)

@@ -82,6 +82,15 @@ class Warehouse:
         add_columns("shelves.csv", ["zone", "closed"], self.shelves.values())
         add_columns("items.csv", ["zones", "pinned"], self.items.values())
 
+    def close_aisle(self, aisle):
+        for shelf in self.shelves.values():
+            if shelf["aisle"] == aisle:
+                shelf["closed"] = "yes"
+        with open("shelves.csv") as file:
+            header, *rows = file.read().splitlines()
+        rows = [[row.rpartition(",")[0], shelf["closed"]] for row, shelf in zip(rows, self.shelves.values())]
+        write_csv("shelves.csv", header, rows)
+
     def objection(self, item, shelf):
         if self.shelves[shelf]["closed"] == "yes":
             return "closed"

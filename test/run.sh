@@ -45,6 +45,8 @@ expect_text out 'K103,C1-2,'
 expect_text out 'K107,A1-3,'
 expect_exit 0 "$PROGRAM" misplaced
 expect_text out 'item,shelf,reason'
+expect_exit 0 "$PROGRAM" misplaced --suggest
+expect_text out 'item,shelf,reason,move_to'
 
 expect_exit 0 "$PROGRAM" --help
 expect_text out usage
