@@ -329,11 +329,14 @@ spec fn Layout.weight_after(self, steps: [Step], shelf: Name) -> Int {
   weight_on(@items.values(), shelf) + steps.sum(step => gain(step, shelf, @weight_of(step.item)))
 }
 
-spec fn Layout.width_of(self, name: Name) -> Int {
+pub spec fn Layout.width_used(self, shelf: Name) -> Int { width_on(@items.values(), shelf) }
+pub spec fn Layout.weight_used(self, shelf: Name) -> Int { weight_on(@items.values(), shelf) }
+
+pub spec fn Layout.width_of(self, name: Name) -> Int {
   if @items.get(name) is some(item) { item.size.width.units } else { 0 }
 }
 
-spec fn Layout.weight_of(self, name: Name) -> Int {
+pub spec fn Layout.weight_of(self, name: Name) -> Int {
   if @items.get(name) is some(item) { item.weight.units } else { 0 }
 }
 

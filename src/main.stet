@@ -378,6 +378,18 @@ fn decline_all(edit house: Warehouse, numbers: [Int], date: Date) -> Map<Int, Da
 }
 
 fn list_misplaced(path: Path, audit: Audit) -> Text {
+  // Asking changes nothing that's saved.
+  claim never uses files except [files.read]
+
+  // The rows are those of the saved warehouse, on today's date.
+  claim before Warehouse.suggestions(judged, today) {
+    last store.load returned saved and identical(judged, saved) and local_date returned today
+  }
+
+  claim before formats.write_suggestions(rows) {
+    last Warehouse.suggestions returned found and rows == found
+  }
+
   house = store.load(path)
   if not audit.suggest { return formats.write_misplaced(house.layout) }
   formats.write_suggestions(house.suggestions(local_date()))

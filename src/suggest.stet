@@ -1,5 +1,7 @@
 // Finds a shelf for each misplaced item. Staff may follow any of the suggestions and of the night's
 // list, in any order. So no room is offered twice, and none is counted on before it's been left.
+part proofs/suggest
+
 import time { Date }
 import ./layout { Item, Layout, Load, Misplaced, Shelf, Step }
 import ./site { Site }
@@ -22,25 +24,100 @@ data Bay { shelf: Shelf, load: Load = Load {}, holds: List<Hold> = [] }
 // The room that a listed move needs on the shelf that it takes this item to.
 data Hold { item: Name, shelf: Name, room: Load }
 
+// `rank` is the walk to the shelf, and then its stop.
+data Offer { to: Name, rank: (Meters, Size) }
+
 pub fn Terms.suggestions(self) -> List<Suggestion> {
-  var bays = @bays(), rows = List<Suggestion>()
+  claim result.map(row => row.misplaced) == @layout.misplaced()
+  claim every row in result {
+    if row.move_to is some(to) { @permits(row.misplaced.item, to) }
+  }
+
+  // No shelf is overfilled, whichever of the moves are made.
+  claim every row in result {
+    if row.move_to is some(to) { @bears(@holds(), result, to) }
+  }
+
+  claim every at, row in result { @is_best(@holds(), result[..at], row) }
+
+  holds = @holds()
+  var bays = @bays(holds), rows = List<Suggestion>()
   for misplaced in @layout.misplaced() {
+    invariant @is_tally(bays, holds, rows)
+    invariant every row in rows {
+      if row.move_to is some(to) { @permits(row.misplaced.item, to) }
+    }
+
+    invariant every row in rows {
+      if row.move_to is some(to) { @bears(holds, rows, to) }
+    }
+
+    invariant every at, row in rows { @is_best(holds, rows[..at], row) }
+
     item = @layout.items[misplaced.item]
     stays_put = item.is_pinned or @site.is_resting(item, @today)
     move_to = if stays_put { none } else { @nearest(bays, misplaced.item) }
+    row = Suggestion { misplaced, move_to }
+    prove @is_best(holds, rows, row)
+    prove if move_to is some(to) { @could_offer(holds, rows, misplaced.item, to) }
+    spec above = rows
+    spec added = row
     if move_to is some(to) { bays[to].admit(misplaced.item, item) }
-    rows.push(Suggestion { misplaced, move_to })
+    rows.push(row)
+    prove every name, bay in bays {
+      bay.load.width.units == @width_with(rows, name)
+        and bay.load.weight.units == @weight_with(rows, name)
+        and bay.holds == still_held(holds, rows, name)
+    } by {
+      one_more_row(self, holds, above, added, name)
+    }
+
+    prove every name, _ in @layout.shelves {
+      if added.move_to == name or @bears(holds, above, name) { @bears(holds, rows, name) }
+    } by {
+      one_more_row(self, holds, above, added, name)
+    }
   }
 
   rows
 }
 
-// The bays are in the order of the shelves file.
-fn Terms.bays(self) -> Map<Name, Bay> {
+fn Terms.holds(self) -> List<Hold> {
+  // The list never makes room for a suggestion.
+  claim every hold in result { hold.room.width >= 0 and hold.room.weight >= 0 }
+
+  @listed.flat_map(steps => holds_for(@layout, steps))
+}
+
+fn Terms.bays(self, holds: [Hold]) -> Map<Name, Bay> {
+  claim @is_tally(result, holds, [])
+
   var bays = Map<Name, Bay>()
   for name, shelf in @layout.shelves { bays[name] = Bay { shelf } }
-  for _, item in @layout.items { bays[item.home].load = bays[item.home].load.plus(item) }
-  for hold in @listed.flat_map(steps => holds_for(@layout, steps)) {
+
+  items = @layout.items.values()
+  for at, item in items {
+    invariant every name, _ in @layout.shelves { bays.has(name) }
+    invariant every name, bay in bays {
+      @layout.shelves.get(name) == bay.shelf and bay.holds.is_empty()
+    }
+
+    invariant every name, bay in bays {
+      bay.load.width.units
+        == items[..at].sum(each => if each.home == name { each.size.width.units } else { 0 })
+    }
+
+    invariant every name, bay in bays {
+      bay.load.weight.units
+        == items[..at].sum(each => if each.home == name { each.weight.units } else { 0 })
+    }
+
+    bays[item.home].load = bays[item.home].load.plus(item)
+  }
+
+  for at, hold in holds {
+    invariant @is_tally(bays, holds[..at], [])
+
     // A setup may have taken the shelf away since the list was printed.
     if edit bays.get(hold.shelf) is some(bay) { bay.holds.push(hold) }
   }
@@ -62,20 +139,40 @@ fn holds_for(layout: Layout, steps: [Step]) -> List<Hold> {
   })
 }
 
-// Returns the first of the nearest bays that can take the item.
+// Returns the nearest bay that can take the item. Stops are in the order of the shelves file.
 fn Terms.nearest(self, bays: Map<Name, Bay>, mover: Name) -> Name? {
-  item = @layout.items[mover]
-  from = @layout.shelves[item.home].spot
-  var best: (Name, Meters)? = none
-  for name, bay in bays {
-    if not bay.has_room_for(mover, item) or not bay.shelf.suits(item) { continue }
-
-    walk = @site.map.distance(from, bay.shelf.spot)
-    if best is some((_, shortest)) and shortest <= walk { continue }
-    if not @is_declined(mover, name) { best = (name, walk) }
+  claim if result is some(to) { bays.get(to) is some(bay) and @accepts(to, bay, mover) }
+  claim every name, bay in bays {
+    if @accepts(name, bay, mover) {
+      result is some(to)
+        and @is_no_farther(@layout.shelves[@layout.items[mover].home], bays[to].shelf, bay.shelf)
+    }
   }
 
-  best?.0
+  item = @layout.items[mover]
+  home = @layout.shelves[item.home]
+  var best: Offer? = none
+  for name, bay in bays {
+    invariant if best is some(offer) {
+      bays.get(offer.to) is some(chosen)
+        and @accepts(offer.to, chosen, mover)
+        and offer.rank == (@site.map.distance(home.spot, chosen.shelf.spot), chosen.shelf.stop)
+    }
+
+    invariant every seen, other in bays {
+      if not _rest.has(seen) and @accepts(seen, other, mover) {
+        best is some(offer) and @is_no_farther(home, bays[offer.to].shelf, other.shelf)
+      }
+    }
+
+    if not bay.has_room_for(mover, item) or not bay.shelf.suits(item) { continue }
+
+    rank = (@site.map.distance(home.spot, bay.shelf.spot), bay.shelf.stop)
+    if best is some(offer) and offer.rank <= rank { continue }
+    if not @is_declined(mover, name) { best = Offer { to: name, rank } }
+  }
+
+  best?.to
 }
 
 fn Terms.is_declined(self, item: Name, shelf: Name) -> Bool {
@@ -84,6 +181,8 @@ fn Terms.is_declined(self, item: Name, shelf: Name) -> Bool {
 
 // An item arrives only once, so the room that's held for it is its own to take.
 fn Bay.has_room_for(self, name: Name, item: Item) -> Bool {
+  claim result == @fits(name, item)
+
   var load = @load
   for hold in @holds {
     if hold.item == name { continue }

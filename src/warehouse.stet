@@ -38,6 +38,8 @@ pub type Warehouse {
       proposal.declined_until == (old @proposals).get(at)?.declined_until
     }
   }
+  // Only a new list replaces the last one.
+  claim every method except [propose] { @last_list == old @last_list }
   // A move waits until someone reports it.
   claim every method except [confirm, record_moves] {
     every at, proposal in old @proposals { @proposals[at].is_made == proposal.is_made }
@@ -164,7 +166,7 @@ pub fn Warehouse.propose(edit self, today: Date, payback_days: Days, most: MoveC
   }
 
   // Each number on the list stands for the move that's beside it, which is waiting to be confirmed.
-  claim result.numbers.size == result.choices.size
+  claim result.numbers.size == result.choices.size and @last_list == result.numbers
   claim every at, number in result.numbers {
     is_listed(@proposals, number, result.choices[at].steps, today)
   }
@@ -196,6 +198,21 @@ pub fn Warehouse.propose(edit self, today: Date, payback_days: Days, most: MoveC
 }
 
 pub fn Warehouse.suggestions(self, today: Date) -> List<Suggestion> {
+  // The rows are those that were found for the saved layout and the last list.
+  claim last Terms.suggestions(terms) returned rows
+    and rows == result
+    and identical(terms.layout, @layout)
+    and identical(terms.site, @site)
+    and terms.today == today
+    and terms.listed == @still_listed()
+
+  claim every row in result {
+    if row.move_to is some(to) {
+      @layout.allows(Step { item: row.misplaced.item, from: row.misplaced.shelf, to })
+        and not is_barred(@proposals, row.misplaced.item, to, today)
+    }
+  }
+
   declined = declined_on(@proposals, today)
   Terms { site: @site, layout: @layout, today, declined, listed: @still_listed() }.suggestions()
 }
@@ -203,6 +220,13 @@ pub fn Warehouse.suggestions(self, today: Date) -> List<Suggestion> {
 // Returns the last list's moves that aren't made yet. If that list isn't known, any move may be on
 // it.
 fn Warehouse.still_listed(self) -> List<List<Step>> {
+  claim every at, proposal in @proposals {
+    if not proposal.is_made
+        and (@last_list is none or (@last_list is some(numbers) and numbers.has(at + 1))) {
+      result.has(proposal.steps)
+    }
+  }
+
   var moves = List<List<Step>>()
   for at, proposal in @proposals {
     is_older = @last_list is some(numbers) and not numbers.has(at + 1)
