@@ -11,7 +11,7 @@
 1. An item's saved home changes only when someone confirms that it was moved.
 2. Every item has exactly one home, and that shelf exists.
 3. No shelf is given more than it has room for, or more weight than it can bear, whichever of the
-   last list's moves, and of the suggestions printed after it, are made.
+   listed moves are made, along with any of the suggestions that were printed after that list.
 4. Every move on the list repays its labor within the chosen period, on the sample.
 5. An item that was moved recently isn't asked to move again, by a list or a suggestion.
 6. No order and no move counts twice, and a run that fails or is cut off leaves nothing half saved.
@@ -60,7 +60,7 @@
 - A move's printed saving is the lesser of what it saves by itself and after the moves above it.
   Savings are rounded down, and labor up.
 - A CSV file has to name its columns, even if it has no rows. Only a file of orders may be blank.
-- An option that's given twice is refused.
+- An option that takes a value is refused if it's given twice.
 - The exit code is 1 for input that's refused, and 2 for a wrong command line or a file that can't be
   used. It's 3 if the work was saved but couldn't be printed, and the command can safely be run again.
 

@@ -32,6 +32,7 @@ shelf-moves moved K107 A1-3 K130 B4-3         # report moves by item and new she
 shelf-moves decline 4                         # keep a move off the list for rest_days
 shelf-moves layout                            # every item's home, as CSV
 shelf-moves misplaced                         # items on a closed shelf or in the wrong zone
+shelf-moves misplaced --suggest               # the same, with a shelf to move each one to
 ```
 `night` lists up to 10 moves (`--moves`) that each repay within 30 days (`--payback-days`), in large
 type unless you ask for `--format plain` or `html`. Everything is saved in warehouse.data, or the
@@ -53,6 +54,21 @@ A list only sends an item to an open shelf in one of its `zones`, such as `chill
 a pinned one. `closed` and `pinned` are `yes` or `no`. A blank cell means the zone `general`, or `no`, but
 leaving a whole column out keeps what's saved. NOTES.md has the details.
 
+## Shelves for misplaced items
+```
+item,shelf,reason,move_to
+RICE,A1,closed,A8
+PEAS,B5,zone,
+```
+`misplaced --suggest` adds `move_to`: the shelf that suits the item, has free room for it and is the shortest
+walk away. A tie goes to the first in the shelves file. It needs no orders, saves nothing and never suggests
+a swap. Staff report what they did with `moved`.
+
+**Print it after the night's list.** It leaves free the room that the list and the rows above need, so staff
+can make any of the moves on either sheet, in any order. It also skips a shelf that's declined for the item.
+The cell is blank if the item is pinned, is resting after a move, or has no shelf left to go to. Ask again once
+some moves are reported, since they may have freed room.
+
 ## How it decides
 The memory of popular items and their companions suggests places for each item, and each of those is
 tried on a random sample of past orders. Both fade by half every `half_life_days`. An order takes a
@@ -62,6 +78,7 @@ for `rest_days`.
 
 A sample of only a few hundred orders flatters the moves that it picks, so start with a few weeks of
 past orders if you have them. A night of 50,000 orders among 52,000 items takes about two seconds.
+Suggesting shelves for 4,000 of them takes half a second, and for all of them about ten seconds.
 
 ## What's proved, and what's tested
 Proved:
@@ -77,6 +94,11 @@ Proved:
   `setup` saves the files' rules, and keeps the saved ones where a column is missing. Each `setup` checks
   that every item's zones have a shelf, and that check is proved right. `misplaced` finds just the items
   whose home doesn't suit them, each with the right reason.
+- **Suggestions.** Asking for them writes no file, and they have the same rows as `misplaced`. A suggested shelf
+  is open, in one of the item's zones and not declined for it, and the item isn't pinned or resting. The shelf
+  can take all that's suggested for it, beside what's on it now and the room that's held for the last list. No
+  other such shelf is nearer, or as near and earlier, and a cell is blank only if there's none. The proof takes
+  as given the walking distances and how much room each listed move needs.
 - **Declined moves.** `decline` declines all the numbers that it's given, and no others, or else fails. A
   move can be declined just if it was listed, isn't made, and wasn't last listed after the date. It's
   declined for `rest_days`, or until an earlier decline's date if that's later, and nothing brings that
@@ -110,6 +132,8 @@ Only tested:
 - That good moves are found. On small warehouses, the search gains at least 90% of what trying every
   move does, with or without zones, pins and declines. It finds the one allowed shelf behind 100 better
   ones that are forbidden, and a declined move returns on its date under its old number.
+- Walking distances, how much room is held for a list, and that it's let go once the move is made or another
+  list is printed. A slow model checks each suggestion by trying every mixture of the moves on its shelf.
 - That `moved` and `setup` accept what fits, even if it's misplaced or pinned. The proofs say what they do
   when they accept it.
 - Which columns a file has, the order and the count of misplaced items, and the lines that `decline` prints.
