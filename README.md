@@ -95,10 +95,13 @@ Proved:
   that every item's zones have a shelf, and that check is proved right. `misplaced` finds just the items
   whose home doesn't suit them, each with the right reason.
 - **Suggestions.** Asking for them writes no file, and they have the same rows as `misplaced`. A suggested shelf
-  is open, in one of the item's zones and not declined for it, and the item isn't pinned or resting. The shelf
-  can take all that's suggested for it, beside what's on it now and the room that's held for the last list. No
-  other such shelf is nearer, or as near and earlier, and a cell is blank only if there's none. The proof takes
-  as given the walking distances and how much room each listed move needs.
+  is open, in one of the item's zones and not declined for it, and the item isn't pinned or resting.
+- **Room for suggestions.** A shelf can take all that one sheet of suggestions sends to it, beside what's on it
+  now. That doesn't cover an earlier sheet or a later list, which may use the same room. That the last list
+  is left the room it needs is only tested.
+- **The nearest shelf.** An item that's free to move gets the nearest shelf that suits it and has room left after
+  the rows above, and a tie goes to the first. Its cell is blank only if there's none. Shelves that are declined
+  or held for the list are passed over, and it's only tested that no others are.
 - **Declined moves.** `decline` declines all the numbers that it's given, and no others, or else fails. A
   move can be declined just if it was listed, isn't made, and wasn't last listed after the date. It's
   declined for `rest_days`, or until an earlier decline's date if that's later, and nothing brings that
@@ -106,24 +109,23 @@ Proved:
 - **Numbers.** Each number on a list stands for the move that's described under it, which is waiting to
   be confirmed. It keeps that move on later nights.
 - **Any of a list's moves can be made,** in any order. Each is accepted and keeps the shelves' limits,
-  its items end up where the list said, and those of the skipped moves stay put. That's for moves
-  confirmed before anything else changes, on a date that's no earlier than any list or order. A move
-  from an older list is checked when it's confirmed.
+  its items end up where the list said, and those of the skipped moves stay put. That's proved if they're
+  confirmed before anything else is reported, even a suggested move, and before another `setup` or list.
+  The date must be no earlier than any list or order. Otherwise a move is checked when it's confirmed, and
+  may be refused.
 - **A night** confirms all the numbers that were read from `--made`, and no others, or else fails. Only
   then does it list moves, from the saved layout and sample, for the date and period that were asked for.
-- **Payback.** The search's suggestions are filtered every night, and the filter is proved: each listed
-  move repays its labor within the period on the sample, both by itself and after the moves above it.
-  The proof takes as given the seconds that a move saves and costs, and the number of orders a day.
-- **Rest.** A moved item starts to rest on the date of the run that records it, and no resting item is
-  listed. No run is dated after today, by the machine's clock. A rest's start is never put back, and for a
-  move that's confirmed by number, it's never before the move's latest list or the last orders learned.
-  `moved --date` can be earlier than those, `setup` can shorten `rest_days`, and an item that's retired and
-  added again is a new one.
+- **Payback.** Each listed move repays its labor within the period on the sample, both by itself and after
+  all the moves above it. If staff make some other mixture of the moves, one may fall short. The proof takes
+  as given the seconds that a move saves and costs, and the number of orders a day.
+- **Rest.** No resting item is listed. A rest starts on the date of the run that records the move, which is
+  never after today by the machine's clock, and that start never changes to an earlier date. For a move that's
+  confirmed by number, it's never before the move's latest list or the last orders learned. A rest can still
+  be cut short: by an early `moved --date`, by lowering `rest_days`, or by retiring the item and adding it again.
 - **No order is learned twice,** where an order is known by its date and its number.
 
-The proofs start once the files and the command line have been read. They stop at each move's number
-and instructions, before those are laid out or drawn large, and they don't follow the warehouse into
-the data file and back.
+The proofs start once the files and the command line have been read. They stop before a list is laid out or
+drawn large, or rows are written as CSV, and they don't follow the warehouse into the data file and back.
 
 Only tested:
 - The seconds that a move saves and costs, the number of orders a day, and the figures on the list. A
@@ -132,12 +134,14 @@ Only tested:
 - That good moves are found. On small warehouses, the search gains at least 90% of what trying every
   move does, with or without zones, pins and declines. It finds the one allowed shelf behind 100 better
   ones that are forbidden, and a declined move returns on its date under its old number.
-- Walking distances, how much room is held for a list, and that it's let go once the move is made or another
-  list is printed. A slow model checks each suggestion by trying every mixture of the moves on its shelf.
+- Walking distances, and which room is held for the last list. A slow model checks each suggestion by trying
+  every mixture of the moves on its shelf.
+- That a shelf can be suggested again once its decline ends, or once the listed move that held it is made or
+  another list is printed.
 - That `moved` and `setup` accept what fits, even if it's misplaced or pinned. The proofs say what they do
   when they accept it.
 - Which columns a file has, the order and the count of misplaced items, and the lines that `decline` prints.
-- The fading, that each order is remembered with the right items, reading the files and printing the list.
+- The fading, that each order is remembered with the right items, reading the files and all the printing.
 - That what one run saves is what the next one finds. Generated runs, with dates in any order, are
   compared with a model that knows only the commands and the printed lists.
 - That a crash, a power cut or two runs at once leave the data file whole.
