@@ -89,3 +89,67 @@ Each of these was seen. They follow from what NOTES.md or README.md says, but co
 In a scratch copy, two slips left all 146 claims proved: holding room for only the list's first move, and
 keeping a declined shelf out of the suggestions for a year too long. Tests cover both matters, and README.md's
 account of what's proved is corrected in the next commit.
+
+## 2027-01-09, second review, at 7cb49b4
+
+This one looked where the first didn't. The code hasn't changed since, so the two bugs above are still open.
+
+### Bugs
+
+**3. In a kit of 26 or more parts that are always ordered together, a stray part isn't brought to the others.**
+
+Input, in which 25 parts are in aisle B, BOLT is in aisle A, B26 is empty, and all 50 orders are for the whole kit:
+```sh
+echo '{"map":{"aisles_m":{"A":0,"B":20},"cross_aisles_m":[0],"desk":{"across_m":0,"along_m":0}}}' > site.json
+(echo shelf,aisle,along_m,level,width_cm,height_cm,depth_cm,max_kg; echo A1,A,30,middle,50,40,40,50
+ seq 26 | sed 's/.*/B&,B,&,middle,50,40,40,50/') > shelves.csv
+(echo item,shelf,width_cm,height_cm,depth_cm,weight_kg; echo BOLT,A1,50,30,30,5
+ seq 25 | sed 's/.*/P&,B&,50,30,30,5/') > items.csv
+(echo date,order,item
+ for n in $(seq 50); do echo 2027-01-08,$n,BOLT; seq 25 | sed "s/^/2027-01-08,$n,P/"; done) > orders.csv
+shelf-moves setup site.json shelves.csv items.csv
+shelf-moves night orders.csv --format plain
+```
+Right answer: take BOLT from A1 to B26. That cuts each order's walk from 150 m to 92 m, so five minutes of work
+saves 48 minutes a day. SPEC.md has the program learn which goods are picked together, and NOTES.md says that
+"an order of any size teaches the memory which items go together".
+
+What it did: "No move was found that repays its labor within 30 days." It said the same on each of 60 nights of
+such orders, and when the parts were also ordered singly. Take just one of the 1,300 lines out, P1 from order 1,
+and it lists that very move. In a similar warehouse, the stray was moved for a kit of 25, and not for one of 26,
+27 or 31. This isn't the first review's TEA and CUP, since here one move pays by itself.
+
+### For the owner to decide
+Each of these was seen. They follow from what NOTES.md or README.md says, or neither rules them out.
+- **A column with nearly the right name is ignored, and chilled goods can be sent out of the cold.** The shelves
+  file has `zone`, but the items file needs `zones`. With `zone` in both, `chilled` MILK counted as `general`, and
+  both the list and `--suggest` sent it from its chilled shelf to a general one. The only sign was "Misplaced
+  items: 1". A `pinned` header that ended in a no-break space lost its pins, with no sign at all.
+- **A mistyped number in `--made` can change a home.** A move that was listed once and declined a year ago was
+  confirmed. The night said "confirmed 1 move", and didn't say which, or that it wasn't on the last list.
+- **A move that's reported too soon, taken back and then really made is ignored.** After `--made` with 1, `moved`
+  put TEA back on its old shelf. Reporting 1 again gave "confirmed 0 moves" and exit code 0, and left it there.
+- **A shelves file that's cut short drops its empty shelves without asking,** as an items file can't. A closed
+  shelf that was lost that way came back open from a full file with no `closed` column, and was on the next list.
+- **Two files that use the same order numbers are merged, with no note.** 20 web orders for TEA and 20 shop orders
+  for CUP, each numbered from 0, were learned as 20 orders for both. That changed the move, and its saving.
+- **A list can be short while many more moves pay.** With 100 busy items far away and 300 empty shelves nearer the
+  desk, `--moves 100` listed 24. With 20 such items and one empty rack that takes them all, it listed one.
+- **Shelves can't simply be renamed.** With new names in both files, `setup` says "there's no shelf A6 for TEA",
+  though neither file has A6, and `moved` doesn't know the new name yet.
+- **The largest `sample_size` makes every night slow.** At 1,000,000, among 52,000 items with four weeks of orders,
+  a night with no new orders took 149 s on four cores. README.md's "about two seconds" is for the default.
+- **One bad cell in a column that's ignored refuses the night.** `12" ruler` without quotes does, and so does a
+  name in Latin-1. If the next night runs before the file is mended, that day can't be learned.
+
+### What else was tried, and held
+- Making every listed move until none was left, and then trying every swap, among 300-odd items. The best move
+  that was missed would have saved about 0.2% of the picking time.
+- A year of nights, with every move made. The limits held, the layout matched, picking time on unseen orders
+  fell by 43%, and the data file leveled off at 0.8 MB.
+- Data files from builds of four earlier commits, which then gave the same output as new ones.
+- `moved`, `decline` and `setup` during a long night, a backup restored during one, and 40 kills at random times.
+- Closed and full output, a limit on file size, the data file's permissions, and odd paths for `--data`.
+- Odd spellings of move numbers, too many decimal places, and repeated or misspelled settings.
+- Four weeks of 50,000 orders a day in one file (14 s and 1.5 GB), 21 cross aisles, `--moves 1000`, and
+  confirming 402 moves at once (7 s).
