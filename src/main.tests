@@ -602,6 +602,55 @@ test "a first setup with a misspelled zone saves nothing" with scenarios {
   })
 }
 
+const milk_shelves = """
+  shelf,aisle,along_m,level,width_cm,height_cm,depth_cm,max_kg,zone
+  A1,1,1,middle,50,40,40,50,
+  A50,1,50,middle,50,40,40,50,chilled
+  """
+
+// Writes an items' file for milk, which ends with these columns and cells.
+fn write_milk_with(columns: Str, cells: Str) {
+  header = "item,shelf,width_cm,height_cm,depth_cm,weight_kg,{columns}"
+  write_file("items.csv", "{header}\nMILK,A50,50,30,30,5,{cells}\n")
+}
+
+test "setup refuses zone for zones, and zones for zone, and saves nothing" with scenarios {
+  with_files(() => {
+    write_file("shelves.csv", milk_shelves)
+    write_milk_with("zone", "chilled")
+    expect run_command(setup) == refused(1, "items.csv: the zone column must be named zones")
+
+    write_file("shelves.csv", milk_shelves.replace("zone", "zones"))
+    write_milk_with("zones", "")
+    expect run_command(setup) == refused(1, "shelves.csv: the zones column must be named zone")
+    expect scenarios.read_file_bytes("warehouse.data") is none
+  })
+}
+
+test "setup names the columns that it ignores, in one note for each file" with scenarios {
+  with_files(() => {
+    write_shelves_with(["zone,zones", ",x", ",x", ",x", "chilled,x"])
+    write_file("items.csv", "Supplier,,pined,{item_header}x,x,yes,MILK,D,50,30,30,5,,chilled,\n")
+    expect run_command(setup) == CommandResult {
+      stdout: "Saved 1 item on 4 shelves: 1 new, 0 retired.\n",
+      stderr: """
+        shelf-moves: shelves.csv: ignored 1 column: "zones"
+        shelf-moves: items.csv: ignored 3 columns: "Supplier", column 2 (no name), "pined"
+
+        """,
+    }
+  })
+}
+
+test "no-break spaces around a column's name are trimmed" with scenarios {
+  with_files(() => {
+    write_file("shelves.csv", milk_shelves)
+    write_milk_with("\u{202f}zones,pinned\u{a0}", "chilled,yes")
+    expect run_command(setup).stderr == ""
+    expect run_command("layout").stdout.ends_with(",chilled,yes\n")
+  })
+}
+
 const two_aisles = """
   \{"map": \{
     "aisles_m": \{"A": 0, "B": 3},
