@@ -651,6 +651,67 @@ test "no-break spaces around a column's name are trimmed" with scenarios {
   })
 }
 
+type Word = zone | zones | closed | pinned | pined | description | max_kg | weight_kg | nameless
+type Space = absent | plain | tab | no_break | narrow | figure
+
+data Heading { word: Word, is_upper: Bool, before: Space, after: Space }
+
+type Headings = List<Heading> where 1 <= it.size <= 4
+
+fn Heading.name(self) -> Text {
+  if @word == :nameless { "" } else if @is_upper { @word.name.upper_ascii() } else { @word.name }
+}
+
+fn Heading.text(self) -> Text {
+  spaces = ["", " ", "\t", "\u{a0}", "\u{202f}", "\u{2007}"]
+  "{spaces[Int(@before)]}{@name()}{spaces[Int(@after)]}"
+}
+
+// No column that's read can hold a control character, so putting one in shows whether it's read.
+test "setup reads each column or says that it doesn't, however it's spelled" (
+  headings: Headings,
+  is_for_items: Bool,
+) with scenarios {
+  (file, rows, required, right, wrong) = if is_for_items {
+    ("items.csv", without_last_two_columns(zoned_items), Word.weight_kg, Word.zones, Word.zone)
+  } else {
+    ("shelves.csv", without_last_two_columns(zoned_shelves()), Word.max_kg, Word.zone, Word.zones)
+  }
+
+  words = headings.map(heading => heading.word)
+  named = words.filter(word => word != :nameless) + [required]
+  is_refused = Set.of(named).size < named.size or (words.has(wrong) and not words.has(right))
+  with_files(() => {
+    write_file("shelves.csv", without_last_two_columns(zoned_shelves()))
+    write_file("items.csv", without_last_two_columns(zoned_items))
+    for at, heading in headings {
+      write_columns_before(file, rows, headings, List.filled(headings.size, ""))
+      blank = run_command(setup)
+      expect blank.exit_code == if is_refused { 1 } else { 0 }
+      if is_refused { return }
+
+      var cells: List<Text> = List.filled(headings.size, "")
+      cells[at] = "\u{1b}"
+      write_columns_before(file, rows, headings, cells)
+      is_read = run_command(setup).exit_code == 1
+      name = if heading.word == :nameless { "column {at + 1} " } else { "\"{heading.name()}\"" }
+      expect is_read != blank.stderr.contains(name)
+      expect is_read
+        == (heading.word == right
+          or if is_for_items {
+            heading.word is :pinned | :description
+          } else {
+            heading.word == :closed
+          })
+    }
+  })
+}
+
+fn write_columns_before(file: Str, text: Str, headings: [Heading], cells: [Text]) {
+  header = headings.map(heading => heading.text()).join(",")
+  write_file(file, "{header},{text.lines().join("\n{cells.join(",")},")}")
+}
+
 const two_aisles = """
   \{"map": \{
     "aisles_m": \{"A": 0, "B": 3},
