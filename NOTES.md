@@ -20,6 +20,7 @@
 8. No list or suggestion sends an item where a declined move would have, until the printed date.
 9. Zones, pins, closing a shelf and declining never change an item's saved home.
 10. Asking for suggestions changes nothing that's saved.
+11. `setup` never ignores a column without saying so.
 
 ## Other rules
 - A move is a swap of two items, or one item going into a shelf's free room. Items aren't turned
@@ -60,6 +61,8 @@
 - A move's printed saving is the lesser of what it saves by itself and after the moves above it.
   Savings are rounded down, and labor up.
 - A CSV file has to name its columns, even if it has no rows. Only a file of orders may be blank.
+- A column's name may be in either case, and any spaces around it are trimmed, even no-break ones.
+- A `setup` that saves has one note for each file with extra columns. One that has no name is given by its position.
 - An option that takes a value is refused if it's given twice.
 - The exit code is 1 for input that's refused, and 2 for a wrong command line or a file that can't be
   used. It's 3 if the work was saved but couldn't be printed, and the command can safely be run again.

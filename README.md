@@ -39,8 +39,9 @@ type unless you ask for `--format plain` or `html`. Everything is saved in wareh
 file that `--data` names. Run `setup` again when settings, shelves or items change.
 
 ## The files
-example/ has one of each. Columns can come in any order, and extra ones are ignored, but no two may have
-the same name.
+example/ has one of each. Columns can come in any order, but no two may have the same name. Extra ones are
+ignored, and `setup` names them on standard error. Shelves have a `zone` and items have `zones`, and `setup`
+refuses a file that has the wrong one in place of the right one.
 
 | File | What's in it |
 |-|-|

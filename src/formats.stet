@@ -16,9 +16,18 @@ const optional_columns: [Str] = ["description", "zone", "closed", "zones", "pinn
 // What's wrong with a file, and where.
 pub data BadInput { message: Text }
 
-// A file's rows, and which of the optional columns it has.
-pub data ShelfFile { shelves: Map<Name, Shelf>, has_zone: Bool, has_closed: Bool }
-pub data ItemFile { items: Map<Name, Item>, has_zones: Bool, has_pinned: Bool }
+// A file's rows, which of the optional columns it has, and those of its columns that weren't read.
+pub data ShelfFile {
+  shelves: Map<Name, Shelf>,
+  has_zone: Bool,
+  has_closed: Bool,
+  ignored: List<Text>,
+}
+
+pub data ItemFile { items: Map<Name, Item>, has_zones: Bool, has_pinned: Bool, ignored: List<Text> }
+
+// `names` has every column, trimmed and in lower case. `ignored` is worded for the file's author.
+data Columns { names: List<Text>, ignored: List<Text> }
 
 data ShelfRow is csv.Csv {
   shelf: Name,
@@ -70,7 +79,13 @@ pub fn read_shelves(text: Str, map: AisleMap) -> ShelfFile {
     }
   })
 
-  ShelfFile { shelves, has_zone: columns.has("zone"), has_closed: columns.has("closed") }
+  columns.check_spelling(right: "zone", wrong: "zones")
+  ShelfFile {
+    shelves,
+    has_zone: columns.names.has("zone"),
+    has_closed: columns.names.has("closed"),
+    ignored: columns.ignored,
+  }
 }
 
 pub fn read_items(text: Str) -> ItemFile {
@@ -88,7 +103,20 @@ pub fn read_items(text: Str) -> ItemFile {
     }
   })
 
-  ItemFile { items, has_zones: columns.has("zones"), has_pinned: columns.has("pinned") }
+  columns.check_spelling(right: "zones", wrong: "zone")
+  ItemFile {
+    items,
+    has_zones: columns.names.has("zones"),
+    has_pinned: columns.names.has("pinned"),
+    ignored: columns.ignored,
+  }
+}
+
+// The two files' names for zones are easily mixed up, and ignoring either sends goods astray.
+fn Columns.check_spelling(self, right: Str, wrong: Str) {
+  if @names.has(wrong) and not @names.has(right) {
+    fail BadInput { message: "the {wrong} column must be named {right}" }
+  }
 }
 
 // A poor export mustn't wipe the rules, so a known shelf keeps its value where a column is missing.
@@ -244,11 +272,11 @@ pub fn read_move_numbers(text: Str) -> List<Int> {
   numbers
 }
 
-// Returns the names of the file's columns.
-fn each_row<Row: csv.Csv + Owned>(text: Str, handle: fn(Row) fails BadInput) -> List<Text> {
+fn each_row<Row: csv.Csv + Owned>(text: Str, handle: fn(Row) fails BadInput) -> Columns {
   options = csv.RecordOptions { allow_missing: optional_columns, trim_cells: true }
   var reader = csv.named_reader(text, ',') catch e { fail BadInput { message: "{e}" } }
-  reader.rename_columns(name => name.trim().lower_ascii()) catch e {
+  ignored = ignored_columns(reader.names, csv.column_names<Row>())
+  reader.rename_columns(heading => column_name(heading)) catch e {
     fail BadInput { message: "{e}" }
   }
 
@@ -264,5 +292,18 @@ fn each_row<Row: csv.Csv + Owned>(text: Str, handle: fn(Row) fails BadInput) -> 
     handle(row) catch e { fail BadInput { message: "line {reader.line}: {e.message}" } }
   }
 
-  reader.names
+  Columns { names: reader.names, ignored }
+}
+
+fn column_name(heading: Str) -> Text { unicode.trim(heading).lower_ascii() }
+
+fn ignored_columns(headings: [Text], known: [Text]) -> List<Text> {
+  var ignored = List<Text>()
+  for at, heading in headings {
+    if known.has(column_name(heading)) { continue }
+    name = unicode.trim(heading)
+    ignored.push(if name.is_empty() { "column {at + 1} (no name)" } else { "\"{name}\"" })
+  }
+
+  ignored
 }

@@ -93,7 +93,7 @@ fn with_blank(columns: Str, header: Str, rows: [Str]) -> Text {
 
 test "a known shelf keeps its zone or stays closed only where that column is missing" {
   saved = Layout.new(Map.of_pairs([("Z", shelf_with("cold", "yes"))]), Map())
-  zone = each("zone,", "zones,", "")
+  zone = each("zone,", "area,", "")
   closed = each("closed,", "pinned,", "")
   text = with_blank(zone + closed, shelf_header, ["Z,A,2,low,9,4,5,8", "new,A,2,low,9,4,5,8"])
   shelves = read_shelves(text, read_site(site_text).map).filled_from(saved)
@@ -104,7 +104,7 @@ test "a known shelf keeps its zone or stays closed only where that column is mis
 
 test "a known item keeps its zones or its pin only where that column is missing" {
   saved = fixtures.one_aisle([("tea", item_with("cold|dry", "yes"))])
-  zones = each("zones,", "zone,", "")
+  zones = each("zones,", "area,", "")
   pinned = each("pinned,", "closed,", "")
   text = with_blank(zones + pinned, item_header, ["tea,A,2,2,2,2", "new,A,2,2,2,2"])
   items = read_items(text).filled_from(saved)
@@ -129,6 +129,7 @@ test "a printed layout reads back the same" {
 test "orders may have other columns, but not a date in the future" {
   text = "Item,Quantity,Order,Date\r\ntea,3,17,2027-03-02\r\n"
   expect read_orders(text, day(1)) == [OrderLine { date: day(1), order: "17", item: "tea" }]
+  expect read_orders(text.replace("Order,", "\u{a0}Order\u{a0},"), day(1)).size == 1
   expect complaint(() => _ = read_orders(text, day(0)))
     == "line 2: 2027-03-02 is after tonight, 2027-03-01"
   expect complaint(() => _ = read_orders("date,order,sku\n2027-03-01,1,tea\n", day(0)))

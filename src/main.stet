@@ -162,8 +162,16 @@ fn take_stock(
   house.restock(site, shelves, items)
   Output {
     text: describe_restock(before, house.layout, items),
-    notes: misplaced_note(house.layout),
+    notes: ignored_note(files.shelves, shelf_file.ignored)
+      + ignored_note(files.items, item_file.ignored)
+      + misplaced_note(house.layout),
   }
+}
+
+// Returns one line, or none if every column was read.
+fn ignored_note(file: cli.File, columns: [Text]) -> List<Text> {
+  if columns.is_empty() { return [] }
+  ["{file.text()}: ignored {columns.size.with_noun("column", "columns")}: {columns.join(", ")}"]
 }
 
 fn describe_restock(before: Layout, after: Layout, listed: Map<Name, Item>) -> Text {
