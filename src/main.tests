@@ -876,6 +876,48 @@ test "in an older data file, room is held for every move that's waiting" with sc
   })
 }
 
+const older_suggestions = "shelf-moves: Throw away any older suggestions.\n"
+
+const crossed_items = """
+  item,shelf,width_cm,height_cm,depth_cm,weight_kg,zones
+  MILK,A1,50,30,30,30,chilled
+  RICE,A2,50,30,30,30,
+  PEAS,A3,50,30,30,30,
+  """
+
+test "a sheet or a list that may take a suggested shelf says to throw the older sheet away"
+    with scenarios {
+  with_files(() => {
+    var text: Text = "{shelves.lines()[0]},zone\n"
+    for at, zone in ["", "chilled", "chilled", "", "chilled", ""] {
+      text += "A{at + 1},1,{at + 1},middle,50,40,40,50,{zone}\n"
+    }
+
+    write_file("shelves.csv", text)
+    write_file("items.csv", crossed_items)
+    expect run_command(setup).exit_code == 0
+    expect run_command("misplaced --suggest").stdout.contains("RICE,A2,zone,A4\n")
+    expect run_command("moved MILK A5").exit_code == 0
+    expect run_command("misplaced --suggest") == CommandResult {
+      stdout: "item,shelf,reason,move_to\nRICE,A2,zone,A1\nPEAS,A3,zone,A4\n",
+      stderr: older_suggestions,
+    }
+
+    expect run_command("night").stdout.ends_with("\nThrow away any older list or suggestions.\n")
+    expect run_command("moved RICE A1 PEAS A4").exit_code == 0
+    expect run_command("night").stdout.ends_with("\nThrow away any older list.\n")
+    expect run_command("misplaced --suggest").stderr == older_suggestions
+  })
+}
+
+test "the help says how long suggestions are good for" with scenarios {
+  with_files(() => {
+    help = run_command(each("--help", "misplaced --help")).stdout.words().list().join(" ")
+    expect help.contains("good only until the next sheet or list")
+    expect help.contains("report finished moves before printing again")
+  })
+}
+
 test "the help describes --suggest" with scenarios {
   with_files(() => {
     expect run_command("--help").stdout.contains("--suggest")
