@@ -1125,3 +1125,118 @@ test "with dates in any order, the program agrees with a clerk who reads its lis
     }
   })
 }
+
+type ShelfKind = general | cold | closed
+type Chore = sell(Good) | ask | carry(Position) | turn_down(Position) | wait_a_day
+type Chores = List<Chore> where it.size <= 16
+
+data Stock { home: Text, width: Int, kg: Int }
+
+// One of the list's moves, or a suggestion.
+data Errand { carries: List<Carry>, number: Int? = none }
+
+// Staff who keep every paper until they're told to throw it away.
+data Crew { stock: Map<Text, Stock>, errands: List<Errand> = [] }
+
+// Seven shelves, of which B, D, E and F are stocked. Jam is the only cold item. A rest is one day.
+fn Crew.new(kinds: [ShelfKind; 5]) -> Crew {
+  var text: Text = "{shelves.lines()[0]},zone,closed\n"
+  for at, kind in [:general] + copy kinds[..] + [:cold] {
+    rules = match kind {
+      :general => ","
+      :cold => "cold,"
+      :closed => ",yes"
+    }
+
+    text += "{"ABCDEFG"[at..at + 1]},1,{10 * at + 10},middle,100,50,50,100,{rules}\n"
+  }
+
+  stock: Map<Text, Stock> = Map.of_pairs([
+    ("oil", Stock { home: "B", width: 50, kg: 50 }),
+    ("cup", Stock { home: "D", width: 50, kg: 10 }),
+    ("jam", Stock { home: "E", width: 40, kg: 60 }),
+    ("tea", Stock { home: "F", width: 100, kg: 10 }),
+  ])
+  rows = stock.map((item, it) => {
+    "{item},{it.home},{it.width},50,50,{it.kg},,{if item == "jam" { "cold" } else { "" }},\n"
+  })
+
+  write_file("site.json", site_json.replace(`"map"`, `"rest_days": 1, "map"`))
+  write_file("shelves.csv", text)
+  write_file("items.csv", item_header + rows.join(""))
+  expect run_command(setup).exit_code == 0
+  Crew { stock }
+}
+
+fn Crew.read(edit self, printed: CommandResult) {
+  expect printed.exit_code == 0
+  advice = "{printed.stdout}{printed.stderr}".cut_text("Throw away any older ").1 else ""
+  @errands.retain(errand => {
+    not advice.contains(if errand.number is none { "suggestions" } else { "list" })
+  })
+
+  for line in printed.stdout.lines() {
+    if line.starts_with("#") {
+      @errands.push(Errand { carries: [], number: line[1..].cut(' ').0.to_int() })
+    } else if line.words().list() is ["Take", item, "from", from, "to", to] {
+      @errands[@errands.size - 1].carries.push(Carry { item, from, to })
+    } else if line.split(',').list() is [item, from, "zone" | "closed", to] and to != "" {
+      @errands.push_unique(Errand { carries: [Carry { item, from, to }] })
+    }
+  }
+}
+
+fn Crew.follow(edit self, chore: Chore) {
+  match chore {
+    :sell(good) => {
+      write_file("sold.csv", orders_for(good.name, "{time.date(Clock.now())}"))
+      @read(run_command("night sold.csv --format plain"))
+    }
+    :ask => @read(run_command("misplaced --suggest"))
+    :carry(at) => if @errands.get(at) is some(errand) {
+      homes = errand.carries.map(carry => "{carry.item} {carry.to}").join(" ")
+      expect run_command("moved {homes}").exit_code == 0
+      for carry in errand.carries { @stock[carry.item].home = carry.to }
+
+      // They cross out each line whose item is no longer where it says.
+      for edit other in @errands {
+        other.carries.retain(carry => @stock[carry.item].home == carry.from)
+      }
+
+      @errands.retain(other => not other.carries.is_empty())
+    }
+    :turn_down(at) => if @errands.get(at)?.number is some(number) {
+      expect run_command("decline {number}").exit_code == 0
+    }
+    :wait_a_day => expect tasks.sleep(24h) == :woke
+  }
+}
+
+fn Crew.check_every_mixture(self) {
+  for mixture in 0..1 << @errands.size {
+    var stock = copy @stock
+    for at, errand in @errands {
+      if (mixture >> at) % 2 == 0 { continue }
+      for carry in errand.carries { stock[carry.item].home = carry.to }
+    }
+
+    for _, item in stock {
+      there = stock.values().filter(other => other.home == item.home)
+      expect there.sum(other => other.width) <= 100 and there.sum(other => other.kg) <= 100
+    }
+  }
+}
+
+test "no mixture of the papers that staff still hold overfills a shelf" (
+  kinds: [ShelfKind; 5],
+  chores: Chores,
+) with scenarios {
+  set_time_limit(120s)
+  with_files(() => {
+    var crew = Crew.new(kinds)
+    for chore in chores {
+      crew.follow(chore)
+      crew.check_every_mixture()
+    }
+  })
+}
