@@ -11,7 +11,7 @@
 1. An item's saved home changes only when someone confirms that it was moved.
 2. Every item has exactly one home, and that shelf exists.
 3. No shelf is given more than it has room for, or more weight than it can bear, whichever of the
-   listed moves are made, along with any of the suggestions that were printed after that list.
+   last list's moves are made, along with any rows of one sheet of suggestions that was printed after it.
 4. Every move on the list repays its labor within the chosen period, on the sample.
 5. An item that was moved recently isn't asked to move again, by a list or a suggestion.
 6. No order and no move counts twice, and a run that fails or is cut off leaves nothing half saved.
@@ -89,7 +89,7 @@
 - `misplaced` prints `item,shelf,reason` in the order of `layout`. The reason is `closed` if the shelf is
   closed, and otherwise `zone`.
 - While any item is misplaced, `setup` and `moved` note the count on standard error, and every format of the
-  list has it just before "Throw away any older list."
+  list has it just before its last line, which is then "Throw away any older list or suggestions."
 
 ### Suggested shelves
 - `misplaced --suggest` adds `move_to` to the same rows: the shelf that suits the item, has free room for it and
@@ -103,7 +103,8 @@
   if it was declined. An item may be offered the room that's held for itself.
 - A data file from before `--suggest` doesn't say which list was last, so until the next `night`, room is held
   for every move that's still waiting.
-- Suggestions aren't saved, so a later list knows nothing of them, and they have to be printed again after it.
+- Suggestions aren't saved, so a later sheet or list knows nothing of them. Every sheet, even an empty one, comes
+  with the note "Throw away any older suggestions." on standard error.
 - Rests and declines are judged on today's date, by the machine's clock.
 
 ### Declined moves

@@ -67,8 +67,11 @@ a swap. Staff report what they did with `moved`.
 
 **Print it after the night's list.** It leaves free the room that the list and the rows above need, so staff
 can make any of the moves on either sheet, in any order. It also skips a shelf that's declined for the item.
-The cell is blank if the item is pinned, is resting after a move, or has no shelf left to go to. Ask again once
-some moves are reported, since they may have freed room.
+The cell is blank if the item is pinned, is resting after a move, or has no shelf left to go to.
+
+**A sheet of suggestions is good only until the next sheet or list,** which may give the same room to another
+item. So report finished moves before printing again, and throw the older sheet away. Reported moves may also
+free room for the rows that were blank.
 
 ## How it decides
 The memory of popular items and their companions suggests places for each item, and each of those is

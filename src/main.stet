@@ -15,6 +15,8 @@ import ./units { Name }
 import ./warehouse { AlreadyMade, EmptyZone, TooEarly, UnknownMove, Warehouse }
 
 // Learns which goods are picked together, and proposes shelf moves that repay their labor.
+// A sheet of suggestions is good only until the next sheet or list,
+// so report finished moves before printing again.
 data Options {
   data: cli.File?,  // where the layout and the memory are saved (default: warehouse.data)
   command: Command,
@@ -55,7 +57,9 @@ data Decline {
 } where numbers.size > 0, "give the number of a move"
 
 data Audit {
-  suggest: Bool,  // add a move_to column: the nearest shelf that suits each item and has room
+  // add a move_to column: the nearest shelf that suits each item and has room. A sheet is good
+  // only until the next sheet or list, so report finished moves before printing again
+  suggest: Bool,
 }
 
 Options is cli.Cli { command as "COMMAND" }
@@ -107,7 +111,7 @@ fn run(options: Options) -> Output {
     :moved(moved) => record_moves(path, moved)
     :decline(decline) => Output { text: decline_moves(path, decline) }
     :layout => Output { text: formats.write_items(store.load(path).layout) }
-    :misplaced(audit) => Output { text: list_misplaced(path, audit) }
+    :misplaced(audit) => list_misplaced(path, audit)
   }
 }
 
@@ -385,7 +389,7 @@ fn decline_all(edit house: Warehouse, numbers: [Int], date: Date) -> Map<Int, Da
   dates
 }
 
-fn list_misplaced(path: Path, audit: Audit) -> Text {
+fn list_misplaced(path: Path, audit: Audit) -> Output {
   // Asking changes nothing that's saved.
   claim never uses files except [files.read]
 
@@ -399,8 +403,14 @@ fn list_misplaced(path: Path, audit: Audit) -> Text {
   }
 
   house = store.load(path)
-  if not audit.suggest { return formats.write_misplaced(house.layout) }
-  formats.write_suggestions(house.suggestions(local_date()))
+  if not audit.suggest {
+    return Output { text: formats.write_misplaced(house.layout) }
+  }
+
+  Output {
+    text: formats.write_suggestions(house.suggestions(local_date())),
+    notes: ["Throw away any older suggestions."],
+  }
 }
 
 // A date in the future would end every item's rest early.

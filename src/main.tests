@@ -556,7 +556,7 @@ test "milk stays chilled, and a declined move stays away even after a poor expor
       In all, 8 min of work saves 14 min a day.
       Based on a sample of 16 orders, and 16 orders a day.
       Misplaced items: 1 (see shelf-moves misplaced).
-      Throw away any older list.
+      Throw away any older list or suggestions.
 
       """
     expect run_command("decline 1 --date 2026-03-02")
@@ -577,7 +577,7 @@ test "milk stays chilled, and a declined move stays away even after a poor expor
       In all, 7 min of work saves 13 min a day.
       Based on a sample of 16 orders, and 16 orders a day.
       Misplaced items: 1 (see shelf-moves misplaced).
-      Throw away any older list.
+      Throw away any older list or suggestions.
 
       """
 
@@ -752,12 +752,15 @@ const stray_items = """
   ICE,B6,50,30,30,5,frozen,
   """
 
+const older_suggestions = "shelf-moves: Throw away any older suggestions.\n"
+
 // Also checks that asking leaves the data file as it was.
 fn suggestions_are(rows: Str) -> Bool {
   saved = scenarios.read_file_bytes("warehouse.data")
   printed = run_command("misplaced --suggest")
   expect scenarios.read_file_bytes("warehouse.data") == saved
-  printed == CommandResult { stdout: "item,shelf,reason,move_to\n{rows}" }
+  printed
+    == CommandResult { stdout: "item,shelf,reason,move_to\n{rows}", stderr: older_suggestions }
 }
 
 test "misplaced items are offered the nearest shelves with room, until none is left"
@@ -875,8 +878,6 @@ test "in an older data file, room is held for every move that's waiting" with sc
     expect suggestions_are("mug,C,closed,B\njam,C,closed,A\n")
   })
 }
-
-const older_suggestions = "shelf-moves: Throw away any older suggestions.\n"
 
 const crossed_items = """
   item,shelf,width_cm,height_cm,depth_cm,weight_kg,zones

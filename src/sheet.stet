@@ -123,7 +123,11 @@ fn closing_lines(plan: Plan) -> List<Text> {
   sample = basis.sample.size.with_noun("order", "orders")
   rate = basis.orders_per_day.text().without_trailing_zeros()
   evidence = "Based on a sample of {sample}, and {rate} orders a day."
-  [verdict, evidence] + misplaced_note(basis.layout) + ["Throw away any older list."]
+
+  // Suggestions aren't saved, so this list may have taken their room.
+  misplaced = misplaced_note(basis.layout)
+  outdated = if misplaced.is_empty() { "list" } else { "list or suggestions" }
+  [verdict, evidence] + misplaced + ["Throw away any older {outdated}."]
 }
 
 // Returns one line, or none if nothing is misplaced.

@@ -57,7 +57,7 @@ test "every format counts the misplaced items, just before its last line" {
   count = "Misplaced items: 1 (see shelf-moves misplaced)."
   expect Sheet.new(plan)
     .render(format)
-    .contains("a day.{gap}{count}{gap}Throw away any older list.")
+    .contains("a day.{gap}{count}{gap}Throw away any older list or suggestions.")
 }
 
 test "an empty list says so" {
