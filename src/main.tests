@@ -879,6 +879,26 @@ test "in an older data file, room is held for every move that's waiting" with sc
   })
 }
 
+test "an item that the list sends to one shelf isn't suggested for another" with scenarios {
+  with_files(() => {
+    var text: Text = "{shelves.lines()[0]},closed\n"
+    for along_m in [1, 48, 49, 50, 51] {
+      text += "A{along_m},1,{along_m},middle,50,40,40,50,{if along_m < 50 { "" } else { "yes" }}\n"
+    }
+
+    write_file("site.json", site_json.replace(`"map"`, `"rest_days": 3650, "map"`))
+    write_file("shelves.csv", text)
+    write_file("items.csv", "{item_header}RICE,A50,50,30,30,5,,,\nPEAS,A51,50,30,30,5,,,\n")
+    write_file("orders.csv", orders_for("RICE", "1999-03-02"))
+    expect run_command(setup).exit_code == 0
+    expect run_command("night orders.csv --date 1999-03-02").stdout.contains("RICE from A50 to A1")
+    expect suggestions_are("RICE,A50,closed,\nPEAS,A51,closed,A49\n")
+
+    expect run_command("decline 1").exit_code == 0
+    expect suggestions_are("RICE,A50,closed,A49\nPEAS,A51,closed,A48\n")
+  })
+}
+
 const crossed_items = """
   item,shelf,width_cm,height_cm,depth_cm,weight_kg,zones
   MILK,A1,50,30,30,30,chilled
