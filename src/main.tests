@@ -1154,7 +1154,7 @@ type Chores = List<Chore> where it.size <= 16
 data Stock { home: Text, width: Int, kg: Int }
 
 // One of the list's moves, or a suggestion.
-data Errand { carries: List<Carry>, number: Int? = none }
+data Errand { carries: List<Carry>, number: Int? = none, is_declined: Bool = false }
 
 // Staff who keep every paper until they're told to throw it away.
 data Crew { stock: Map<Text, Stock>, errands: List<Errand> = [] }
@@ -1213,7 +1213,11 @@ fn Crew.follow(edit self, chore: Chore) {
       write_file("sold.csv", orders_for(good.name, "{time.date(Clock.now())}"))
       @read(run_command("night sold.csv --format plain"))
     }
-    :ask => @read(run_command("misplaced --suggest"))
+    :ask => {
+      @read(run_command("misplaced --suggest"))
+      asked = @errands.filter(errand => not errand.is_declined).flat_map(errand => errand.carries)
+      expect Set.of(asked.map(carry => carry.item)).size == asked.size
+    }
     :carry(at) => if @errands.get(at) is some(errand) {
       homes = errand.carries.map(carry => "{carry.item} {carry.to}").join(" ")
       expect run_command("moved {homes}").exit_code == 0
@@ -1228,8 +1232,12 @@ fn Crew.follow(edit self, chore: Chore) {
     }
     :turn_down(at) => if @errands.get(at)?.number is some(number) {
       expect run_command("decline {number}").exit_code == 0
+      @errands[at].is_declined = true
     }
-    :wait_a_day => expect tasks.sleep(24h) == :woke
+    :wait_a_day => {
+      expect tasks.sleep(24h) == :woke
+      for edit errand in @errands { errand.is_declined = false }
+    }
   }
 }
 
@@ -1248,7 +1256,7 @@ fn Crew.check_every_mixture(self) {
   }
 }
 
-test "no mixture of the papers that staff still hold overfills a shelf" (
+test "the papers that staff still hold never overfill a shelf, or send an item to two" (
   kinds: [ShelfKind; 5],
   chores: Chores,
 ) with scenarios {

@@ -213,8 +213,25 @@ pub fn Warehouse.suggestions(self, today: Date) -> List<Suggestion> {
     }
   }
 
+  // No item is sent to two shelves.
+  claim every row in result {
+    if @asks_to_move(row.misplaced.item, today) { row.move_to is none }
+  }
+
   declined = declined_on(@proposals, today)
   Terms { site: @site, layout: @layout, today, declined, listed: @still_listed() }.suggestions()
+}
+
+// The item is where the last list found it, and its move there is neither made nor declined today.
+spec fn Warehouse.asks_to_move(self, item: Name, today: Date) -> Bool {
+  any at, proposal in @proposals {
+    (@last_list is none or (@last_list is some(numbers) and numbers.has(at + 1)))
+      and not proposal.is_made
+      and not (proposal.declined_until is some(until) and today < until)
+      and any step in proposal.steps {
+        step.item == item and @layout.items.get(item)?.home == step.from
+      }
+  }
 }
 
 // Returns the last list's moves that aren't made yet. If that list isn't known, any move may be on
