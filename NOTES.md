@@ -1,11 +1,7 @@
 # Notes
 
 ## Open questions
-- Should a misplaced item get a suggestion while it rests, or for a shelf that was declined for it? The
-  ticket for `--suggest` lifts neither rule 5 nor rule 8, and its rows go to staff, so for now it doesn't. An
-  item that's reported on a wrong shelf therefore has a blank cell for `rest_days`.
-- Should an item that's on the night's list get a suggestion too? For now it does, as the ticket says, so
-  staff may see two shelves for it. There's room for it on either.
+None.
 
 ## Rules that must always hold
 1. An item's saved home changes only when someone confirms that it was moved.
@@ -21,6 +17,7 @@
 9. Zones, pins, closing a shelf and declining never change an item's saved home.
 10. Asking for suggestions changes nothing that's saved.
 11. `setup` never ignores a column without saying so.
+12. An item that the last list still asks staff to move gets no suggestion.
 
 ## Other rules
 - A move is a swap of two items, or one item going into a shelf's free room. Items aren't turned
@@ -95,14 +92,16 @@
 - `misplaced --suggest` adds `move_to` to the same rows: the shelf that suits the item, has free room for it and
   is the shortest walk from its home, whatever the level. A tie goes to the first in the shelves file.
 - The cell is blank if the item is pinned or resting, or there's no shelf to offer. That isn't a failure.
+- It's also blank while the item is on the last list and still where that list found it, unless that move is made
+  or its decline hasn't ended. That goes for both items of a swap. A blank row takes no room.
 - A suggestion is never a swap, has no number and needn't save any time. It's reported with `moved`.
 - Rows are served from the top, and room that one is offered isn't free for those below. The room that an
   item would leave isn't free until its move is reported.
 - Nor is the room that the last printed list needs, whatever its date. A swap needs only what it adds to a
   shelf. Room is held for each item that's still where the list found it, unless its move was made, and even
-  if it was declined. An item may be offered the room that's held for itself.
-- A data file from before `--suggest` doesn't say which list was last, so until the next `night`, room is held
-  for every move that's still waiting.
+  if it was declined.
+- A data file from before `--suggest` doesn't say which list was last, so until the next `night`, every move
+  that's still waiting counts as being on it.
 - Suggestions aren't saved, so a later sheet or list knows nothing of them. Every sheet, even an empty one, comes
   with the note "Throw away any older suggestions." on standard error.
 - Rests and declines are judged on today's date, by the machine's clock.

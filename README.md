@@ -67,7 +67,8 @@ a swap. Staff report what they did with `moved`.
 
 **Print it after the night's list.** It leaves free the room that the list and the rows above need, so staff
 can make any of the moves on either sheet, in any order. It also skips a shelf that's declined for the item.
-The cell is blank if the item is pinned, is resting after a move, or has no shelf left to go to.
+The cell is blank if the item is pinned, is resting after a move, or has no shelf left to go to. It's also blank
+while the last list asks staff to move the item, so `decline` that move if you'd rather have a suggestion.
 
 **A sheet of suggestions is good only until the next sheet or list,** which may give the same room to another
 item. So report finished moves before printing again, and throw the older sheet away. Reported moves may also

@@ -825,6 +825,7 @@ test "a declined shelf isn't suggested until the printed date" with scenarios {
     expect run_command(first_night).stdout.contains("Take tea from D to A")
     write_shelves_with(["closed", "", "yes", "yes", "yes"])
     expect run_command(setup).exit_code == 0 and run_command("decline 1").exit_code == 0
+    expect run_command("night").stdout.contains("No move was found")
     expect tasks.sleep(24h * 27) == :woke and suggestions_are("tea,D,closed,\n")
     expect tasks.sleep(24h) == :woke and suggestions_are("tea,D,closed,A\n")
   })
@@ -836,11 +837,11 @@ test "room is held for the last list's moves, until another list replaces it" wi
     write_file("items.csv", "{item_header}jam,C,100,50,50,10,,,\ntea,D,100,50,50,10,,,\n")
     expect run_command(setup).exit_code == 0 and suggestions_are("jam,C,closed,A\ntea,D,closed,\n")
     expect run_command(first_night).stdout.contains("Take tea from D to A")
-    expect suggestions_are("jam,C,closed,\ntea,D,closed,A\n")
+    expect suggestions_are("jam,C,closed,\ntea,D,closed,\n")
 
     // A declined move may be made after all.
     expect run_command("decline 1 --date 1999-03-02").exit_code == 0
-    expect suggestions_are("jam,C,closed,\ntea,D,closed,A\n")
+    expect suggestions_are("jam,C,closed,\ntea,D,closed,\n")
     expect run_command("night --date 1999-03-02").stdout.contains("No move was found")
     expect suggestions_are("jam,C,closed,A\ntea,D,closed,\n")
   })
@@ -848,18 +849,19 @@ test "room is held for the last list's moves, until another list replaces it" wi
 
 test "the last list is the one that was printed last, whatever its date" with scenarios {
   with_stranded_tea(() => {
-    write_shelves_with(["closed", "", "yes", "yes", "yes"])
+    // E is so far away that it's only offered while A is held.
+    write_shelves_with(["closed", "", "yes", "yes", "yes\nE,1,99,middle,100,50,50,100,"])
     write_file("items.csv", "{item_header}jam,C,100,50,50,10,,,\ntea,D,100,50,50,10,,,\n")
     expect run_command(setup).exit_code == 0 and run_command(first_night).exit_code == 0
     expect run_command("decline 1 --date 1999-03-01").exit_code == 0
     write_file("jam.csv", orders_for("jam", "1999-03-02"))
     expect run_command("night jam.csv --date 1999-03-02").stdout.contains("Take jam from C to A")
-    expect suggestions_are("jam,C,closed,A\ntea,D,closed,\n")
+    expect suggestions_are("jam,C,closed,\ntea,D,closed,E\n")
 
     expect run_command("night --date 1999-04-02").stdout.contains("Take tea from D to A")
-    expect suggestions_are("jam,C,closed,\ntea,D,closed,A\n")
+    expect suggestions_are("jam,C,closed,E\ntea,D,closed,\n")
     expect run_command("night --date 1999-03-03").stdout.contains("Take jam from C to A")
-    expect suggestions_are("jam,C,closed,A\ntea,D,closed,\n")
+    expect suggestions_are("jam,C,closed,\ntea,D,closed,E\n")
   })
 }
 

@@ -16,6 +16,7 @@ pub data Terms {
   today: Date,
   declined: Map<Name, Set<Name>> = Map(),  // The shelves that each item mustn't be sent to today.
   listed: List<List<Step>> = [],           // The moves that staff may still make from their list.
+  on_the_list: Set<Name> = Set(),          // The items that it still asks them to move.
 }
 
 // `load` is what's on the shelf now, and what has been suggested for it so far.
@@ -55,8 +56,8 @@ pub fn Terms.suggestions(self) -> List<Suggestion> {
     invariant every at, row in rows { @is_best(holds, rows[..at], row) }
 
     item = @layout.items[misplaced.item]
-    stays_put = item.is_pinned or @site.is_resting(item, @today)
-    move_to = if stays_put { none } else { @nearest(bays, misplaced.item) }
+    is_blank = item.is_pinned or @site.is_resting(item, @today) or @on_the_list.has(misplaced.item)
+    move_to = if is_blank { none } else { @nearest(bays, misplaced.item) }
     row = Suggestion { misplaced, move_to }
     prove @is_best(holds, rows, row)
     prove if move_to is some(to) { @could_offer(holds, rows, misplaced.item, to) }

@@ -62,6 +62,13 @@ test "a resting item is offered nothing and takes no room" {
   }
 }
 
+test "an item that's on the list is offered nothing, and takes only the room that's held for it" {
+  var terms = terms_with(three_shelves(), [("tea", item_on("X")), ("jam", item_on("X"))])
+  terms.listed = [[Step { item: "tea", from: "X", to: "A" }]]
+  terms.on_the_list = Set.of(["tea"])
+  expect terms.cells() == "- B"
+}
+
 test "a shelf that was declined for one item is offered to the next" {
   var terms = terms_with(three_shelves(), [("tea", item_on("X")), ("jam", item_on("X"))])
   terms.declined["tea"] = Set.of(["A"])
@@ -174,6 +181,7 @@ fn slow_suggestions(terms: Terms) -> List<Suggestion> {
     offers = layout.shelves.keys().filter(to => {
       not item.is_pinned
         and has_rested
+        and not terms.on_the_list.has(mover)
         and not layout.shelves[to].is_closed
         and item.zones.has(layout.shelves[to].zone)
         and not terms.declined[mover].has(to)
@@ -194,6 +202,18 @@ fn slow_suggestions(terms: Terms) -> List<Suggestion> {
 
 test "each row has the nearest shelf that no mixture of moves can overfill" (seed: Int) {
   Basis { site, layout, today, declined, .. } = fixtures.random_zoned_basis(seed)
-  terms = Terms { site, layout, today, declined, listed: random_list(layout, seed) }
+  var terms = Terms { site, layout, today, declined, listed: random_list(layout, seed) }
+
+  // The first move has been declined.
+  for at, steps in copy terms.listed {
+    for step in steps {
+      if at == 0 {
+        terms.declined[step.item].add(step.to)
+      } else {
+        terms.on_the_list.add(step.item)
+      }
+    }
+  }
+
   expect terms.suggestions() == slow_suggestions(terms)
 }

@@ -204,7 +204,8 @@ pub fn Warehouse.suggestions(self, today: Date) -> List<Suggestion> {
     and identical(terms.layout, @layout)
     and identical(terms.site, @site)
     and terms.today == today
-    and terms.listed == @still_listed()
+    and terms.listed == @still_listed().map(proposal => proposal.steps)
+    and every item: Name { terms.on_the_list.has(item) == @asks_to_move(item, today) }
 
   claim every row in result {
     if row.move_to is some(to) {
@@ -218,36 +219,79 @@ pub fn Warehouse.suggestions(self, today: Date) -> List<Suggestion> {
     if @asks_to_move(row.misplaced.item, today) { row.move_to is none }
   }
 
-  declined = declined_on(@proposals, today)
-  Terms { site: @site, layout: @layout, today, declined, listed: @still_listed() }.suggestions()
+  Terms {
+    site: @site,
+    layout: @layout,
+    today,
+    declined: declined_on(@proposals, today),
+    listed: @still_listed().map(proposal => proposal.steps),
+    on_the_list: @items_to_move(today),
+  }.suggestions()
+}
+
+// A declined move keeps its room, since it may be made after all, but staff aren't asked for it.
+fn Warehouse.items_to_move(self, today: Date) -> Set<Name> {
+  claim every item: Name { result.has(item) == @asks_to_move(item, today) }
+
+  moves = @still_listed()
+  var items = Set<Name>()
+  for at, move in moves {
+    invariant every item: Name {
+      items.has(item) == any done in moves[..at] { calls_for(@layout, done, item, today) }
+    }
+
+    if is_later(move.declined_until, today) { continue }
+    for done, step in move.steps {
+      invariant every item: Name {
+        items.has(item)
+          == ((any other in moves[..at] { calls_for(@layout, other, item, today) })
+            or finds(@layout, move.steps[..done], item))
+      }
+
+      if @layout.items.get(step.item)?.home == step.from { items.add(step.item) }
+    }
+  }
+
+  items
 }
 
 // The item is where the last list found it, and its move there is neither made nor declined today.
 spec fn Warehouse.asks_to_move(self, item: Name, today: Date) -> Bool {
   any at, proposal in @proposals {
-    (@last_list is none or (@last_list is some(numbers) and numbers.has(at + 1)))
-      and not proposal.is_made
-      and not (proposal.declined_until is some(until) and today < until)
-      and any step in proposal.steps {
-        step.item == item and @layout.items.get(item)?.home == step.from
-      }
+    @is_still_listed(at + 1) and calls_for(@layout, proposal, item, today)
   }
+}
+
+spec fn calls_for(layout: Layout, move: Proposal, item: Name, today: Date) -> Bool {
+  not (move.declined_until is some(until) and today < until) and finds(layout, move.steps, item)
+}
+
+spec fn finds(layout: Layout, steps: [Step], item: Name) -> Bool {
+  any step in steps {
+    step.item == item and layout.items.get(item)?.home == step.from
+  }
+}
+
+spec fn Warehouse.is_still_listed(self, number: Int) -> Bool {
+  not @is_made(number)
+    and (@last_list is none or (@last_list is some(numbers) and numbers.has(number)))
 }
 
 // Returns the last list's moves that aren't made yet. If that list isn't known, any move may be on
 // it.
-fn Warehouse.still_listed(self) -> List<List<Step>> {
+fn Warehouse.still_listed(self) -> List<Proposal> {
   claim every at, proposal in @proposals {
-    if not proposal.is_made
-        and (@last_list is none or (@last_list is some(numbers) and numbers.has(at + 1))) {
-      result.has(proposal.steps)
-    }
+    if @is_still_listed(at + 1) { result.has(proposal) }
   }
 
-  var moves = List<List<Step>>()
+  claim every found in result {
+    any at, proposal in @proposals { @is_still_listed(at + 1) and proposal == found }
+  }
+
+  var moves = List<Proposal>()
   for at, proposal in @proposals {
     is_older = @last_list is some(numbers) and not numbers.has(at + 1)
-    if not proposal.is_made and not is_older { moves.push(proposal.steps) }
+    if not proposal.is_made and not is_older { moves.push(proposal) }
   }
 
   moves

@@ -169,6 +169,44 @@ test "a declined move can be made after all, and even then isn't listed before i
   expect house.listed_on(28) == [swap_of("tea", "D", "oil", "A")]
 }
 
+// The list swaps tea and oil, and then every shelf is closed but two new ones.
+fn closed_after_a_list() -> Warehouse {
+  var house = full_aisle()
+  expect house.night(0, "tea").choices[0].steps == swap_of("tea", "D", "oil", "A")
+  var shelves = copy house.layout.shelves, items = copy house.layout.items
+  for _, edit shelf in shelves { shelf.is_closed = true }
+  shelves["E"] = fixtures.shelf_at(4, 0, 50)
+  shelves["F"] = fixtures.shelf_at(5, 0, 60)
+  items.retain((name, _) => name == "oil" or name == "tea")
+  house.restock(plain_site(), shelves, items)
+  house
+}
+
+// Returns the shelves for oil and tea, or a dash for none.
+fn Warehouse.cells_on(self, number: Int) -> Text {
+  @suggestions(day(number)).map(row => row.move_to else "-").join(" ")
+}
+
+test "neither item of a listed swap gets a suggestion, except while it's declined" {
+  var house = closed_after_a_list()
+  expect house.cells_on(0) == "- -"
+  expect house.decline(1, day(0)) == day(28)
+  expect house.cells_on(27) == "E F" and house.cells_on(28) == "- -"
+}
+
+test "an item gets a suggestion once it has left the shelf where the list found it" {
+  var house = closed_after_a_list()
+  _ = house.record_moves(Map.of_pairs([("tea", "B")]), day(0))
+  expect house.cells_on(28) == "- E"
+}
+
+test "an item gets a suggestion once its move is made, even if it was put back" {
+  var house = closed_after_a_list()
+  _ = house.record_moves(Map.of_pairs([("tea", "A"), ("oil", "D")]), day(0))
+  _ = house.record_moves(Map.of_pairs([("tea", "D"), ("oil", "A")]), day(0))
+  expect house.cells_on(28) == "E F"
+}
+
 type HalfLife = Int where 1 <= it <= 400
 type Gap = Int where 1 <= it <= 30
 

@@ -58,6 +58,8 @@ assert [",".join(row[:3]) for row in [header, *rows]] == run("misplaced").splitl
 offers = {item: to for item, _, _, to in rows if to}
 assert len(offers) > len(rows) / 2
 assert all(house.items[item]["pinned"] == "no" and not house.objection(item, to) for item, to in offers.items())
+listed = {item for _, steps in moves for item, _, _ in steps}
+assert listed & {row[0] for row in rows} and not listed & offers.keys()
 for share in [0, 0.3, 0.7, 1]:
     homes = after(house.homes, [step for _, steps in moves if house.random.random() < share for step in steps])
     house.check_limits({**homes, **offers})

@@ -4,6 +4,7 @@ part of suggest
 pub spec fn Terms.permits(self, mover: Name, to: Name) -> Bool {
   @layout.items.get(mover) is some(item)
     and not item.is_pinned
+    and not @on_the_list.has(mover)
     and @layout.welcomes(to, item)
     and item.size.height <= @layout.shelves[to].size.height
     and item.size.depth <= @layout.shelves[to].size.depth
