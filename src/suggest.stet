@@ -19,11 +19,11 @@ pub data Terms {
   on_the_list: Set<Name> = Set(),          // The items that it still asks them to move.
 }
 
-// `load` is what's on the shelf now, and what has been suggested for it so far.
-data Bay { shelf: Shelf, load: Load = Load {}, holds: List<Hold> = [] }
+// `load` is what's on the shelf now, what's held for the list and what has been suggested so far.
+data Bay { shelf: Shelf, load: Load = Load {} }
 
-// The room that a listed move needs on the shelf that it takes this item to.
-data Hold { item: Name, shelf: Name, room: Load }
+// The room that a listed move needs on a shelf.
+data Hold { shelf: Name, room: Load }
 
 // `rank` is the walk to the shelf, and then its stop.
 data Offer { to: Name, rank: (Meters, Size) }
@@ -63,20 +63,19 @@ pub fn Terms.suggestions(self) -> List<Suggestion> {
     prove if move_to is some(to) { @could_offer(holds, rows, misplaced.item, to) }
     spec above = rows
     spec added = row
-    if move_to is some(to) { bays[to].admit(misplaced.item, item) }
+    if move_to is some(to) { bays[to].load = bays[to].load.plus(item) }
     rows.push(row)
     prove every name, bay in bays {
-      bay.load.width.units == @width_with(rows, name)
-        and bay.load.weight.units == @weight_with(rows, name)
-        and bay.holds == still_held(holds, rows, name)
+      bay.load.width.units == @width_with(rows, name) + width_held(holds, name)
+        and bay.load.weight.units == @weight_with(rows, name) + weight_held(holds, name)
     } by {
-      one_more_row(self, holds, above, added, name)
+      one_more_row(self, above, added, name)
     }
 
     prove every name, _ in @layout.shelves {
       if added.move_to == name or @bears(holds, above, name) { @bears(holds, rows, name) }
     } by {
-      one_more_row(self, holds, above, added, name)
+      one_more_row(self, above, added, name)
     }
   }
 
@@ -99,9 +98,7 @@ fn Terms.bays(self, holds: [Hold]) -> Map<Name, Bay> {
   items = @layout.items.values()
   for at, item in items {
     invariant every name, _ in @layout.shelves { bays.has(name) }
-    invariant every name, bay in bays {
-      @layout.shelves.get(name) == bay.shelf and bay.holds.is_empty()
-    }
+    invariant every name, bay in bays { @layout.shelves.get(name) == bay.shelf }
 
     invariant every name, bay in bays {
       bay.load.width.units
@@ -120,7 +117,10 @@ fn Terms.bays(self, holds: [Hold]) -> Map<Name, Bay> {
     invariant @is_tally(bays, holds[..at], [])
 
     // A setup may have taken the shelf away since the list was printed.
-    if edit bays.get(hold.shelf) is some(bay) { bay.holds.push(hold) }
+    if edit bays.get(hold.shelf) is some(bay) {
+      bay.load.width += hold.room.width
+      bay.load.weight += hold.room.weight
+    }
   }
 
   bays
@@ -136,7 +136,7 @@ fn holds_for(layout: Layout, steps: [Step]) -> List<Hold> {
     }
 
     room = Load { width: max(gain.width, 0), weight: max(gain.weight, 0) }
-    Hold { item: step.item, shelf: step.to, room }
+    Hold { shelf: step.to, room }
   })
 }
 
@@ -166,7 +166,7 @@ fn Terms.nearest(self, bays: Map<Name, Bay>, mover: Name) -> Name? {
       }
     }
 
-    if not bay.has_room_for(mover, item) or not bay.shelf.suits(item) { continue }
+    if bay.shelf.broken_limit(bay.load, item) is not none or not bay.shelf.suits(item) { continue }
 
     rank = (@site.map.distance(home.spot, bay.shelf.spot), bay.shelf.stop)
     if best is some(offer) and offer.rank <= rank { continue }
@@ -178,23 +178,4 @@ fn Terms.nearest(self, bays: Map<Name, Bay>, mover: Name) -> Name? {
 
 fn Terms.is_declined(self, item: Name, shelf: Name) -> Bool {
   @declined.get(item) is some(shelves) and shelves.has(shelf)
-}
-
-// An item arrives only once, so the room that's held for it is its own to take.
-fn Bay.has_room_for(self, name: Name, item: Item) -> Bool {
-  claim result == @fits(name, item)
-
-  var load = @load
-  for hold in @holds {
-    if hold.item == name { continue }
-    load.width += hold.room.width
-    load.weight += hold.room.weight
-  }
-
-  @shelf.broken_limit(load, item) is none
-}
-
-fn Bay.admit(edit self, name: Name, item: Item) {
-  @load = @load.plus(item)
-  @holds.retain(hold => hold.item != name)
 }

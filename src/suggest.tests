@@ -107,7 +107,7 @@ test "a swap that's half reported keeps room for the other half" {
   expect terms.cells() == "C"
 }
 
-test "an item may take the room that's held for it, which then counts once" {
+test "the room that's held for an item counts once, and the rest can be shared" {
   items: List<(Name, Item)> = [
     ("rug", item_on("X", 60)),
     ("tea", item_on("X", 60)),
@@ -115,7 +115,8 @@ test "an item may take the room that's held for it, which then counts once" {
   ]
   var terms = terms_with(three_shelves(), items)
   terms.listed = [[Step { item: "tea", from: "X", to: "A" }]]
-  expect terms.cells() == "B A A"
+  terms.on_the_list = Set.of(["tea"])
+  expect terms.cells() == "B - A"
 }
 
 test "no room is held for an item that has gone, or on a shelf that has" {

@@ -16,19 +16,17 @@ pub spec fn Terms.permits(self, mover: Name, to: Name) -> Bool {
 
 // The shelf can take all that these rows and the list send to it, even if nothing else leaves it.
 spec fn Terms.bears(self, holds: [Hold], rows: [Suggestion], name: Name) -> Bool {
-  held = still_held(holds, rows, name)
   @layout.shelves.get(name) is some(shelf)
-    and @width_with(rows, name) + width_held(held) <= shelf.size.width.units
-    and @weight_with(rows, name) + weight_held(held) <= shelf.max_weight.units
+    and @width_with(rows, name) + width_held(holds, name) <= shelf.size.width.units
+    and @weight_with(rows, name) + weight_held(holds, name) <= shelf.max_weight.units
 }
 
 // The shelf could be offered to the item, in a row below these.
 spec fn Terms.could_offer(self, holds: [Hold], rows: [Suggestion], mover: Name, to: Name) -> Bool {
-  held = still_held(holds, rows, to).filter(hold => hold.item != mover)
   @permits(mover, to)
-    and @width_with(rows, to) + width_held(held) + @layout.width_of(mover)
+    and @width_with(rows, to) + width_held(holds, to) + @layout.width_of(mover)
       <= @layout.shelves[to].size.width.units
-    and @weight_with(rows, to) + weight_held(held) + @layout.weight_of(mover)
+    and @weight_with(rows, to) + weight_held(holds, to) + @layout.weight_of(mover)
       <= @layout.shelves[to].max_weight.units
 }
 
@@ -61,51 +59,39 @@ spec fn Terms.weight_with(self, rows: [Suggestion], shelf: Name) -> Int {
     + rows.sum(row => if row.move_to == shelf { @layout.weight_of(row.misplaced.item) } else { 0 })
 }
 
-// An item that's both listed and suggested for a shelf counts there once.
-spec fn still_held(holds: [Hold], rows: [Suggestion], shelf: Name) -> [Hold] {
-  holds.filter(hold => hold.shelf == shelf and not sends(rows, hold.item, shelf))
+spec fn width_held(holds: [Hold], shelf: Name) -> Int {
+  holds.sum(hold => if hold.shelf == shelf { hold.room.width.units } else { 0 })
 }
 
-spec fn sends(rows: [Suggestion], item: Name, shelf: Name) -> Bool {
-  any row in rows { row.misplaced.item == item and row.move_to == shelf }
+spec fn weight_held(holds: [Hold], shelf: Name) -> Int {
+  holds.sum(hold => if hold.shelf == shelf { hold.room.weight.units } else { 0 })
 }
 
-spec fn width_held(holds: [Hold]) -> Int { holds.sum(hold => hold.room.width.units) }
-spec fn weight_held(holds: [Hold]) -> Int { holds.sum(hold => hold.room.weight.units) }
-
-spec fn Bay.fits(self, name: Name, item: Item) -> Bool {
-  held = @holds.filter(hold => hold.item != name)
+spec fn Bay.fits(self, item: Item) -> Bool {
   item.size.height <= @shelf.size.height
     and item.size.depth <= @shelf.size.depth
-    and @load.width.units + width_held(held) + item.size.width.units <= @shelf.size.width.units
-    and @load.weight.units + weight_held(held) + item.weight.units <= @shelf.max_weight.units
+    and @load.width.units + item.size.width.units <= @shelf.size.width.units
+    and @load.weight.units + item.weight.units <= @shelf.max_weight.units
 }
 
 spec fn Terms.accepts(self, to: Name, bay: Bay, mover: Name) -> Bool {
   @layout.items.get(mover) is some(item)
-    and bay.fits(mover, item)
+    and bay.fits(item)
     and bay.shelf.suits(item)
     and not @is_declined(mover, to)
 }
 
-// The bays are the layout's shelves, with these rows' items admitted.
+// The bays are the layout's shelves, with the room that these holds and rows take.
 spec fn Terms.is_tally(self, bays: Map<Name, Bay>, holds: [Hold], rows: [Suggestion]) -> Bool {
   (every name, _ in @layout.shelves { bays.has(name) }) and every name, bay in bays {
     @layout.shelves.get(name) == bay.shelf
-      and bay.load.width.units == @width_with(rows, name)
-      and bay.load.weight.units == @weight_with(rows, name)
-      and bay.holds == still_held(holds, rows, name)
+      and bay.load.width.units == @width_with(rows, name) + width_held(holds, name)
+      and bay.load.weight.units == @weight_with(rows, name) + weight_held(holds, name)
   }
 }
 
 // A row changes only the shelf that it suggests.
-proof fn one_more_row(
-  terms: Terms,
-  holds: [Hold],
-  rows: [Suggestion],
-  row: Suggestion,
-  shelf: Name,
-) {
+proof fn one_more_row(terms: Terms, rows: [Suggestion], row: Suggestion, shelf: Name) {
   spec mover = row.misplaced.item
   claim terms.width_with(rows + [row], shelf)
     == terms.width_with(rows, shelf)
@@ -113,14 +99,4 @@ proof fn one_more_row(
   claim terms.weight_with(rows + [row], shelf)
     == terms.weight_with(rows, shelf)
       + if row.move_to == shelf { terms.layout.weight_of(mover) } else { 0 }
-  claim if row.move_to == shelf {
-    still_held(holds, rows + [row], shelf)
-      == still_held(holds, rows, shelf).filter(hold => hold.item != mover)
-  } else {
-    still_held(holds, rows + [row], shelf) == still_held(holds, rows, shelf)
-  }
-
-  if holds.size > 0 {
-    one_more_row(terms, holds[..holds.size - 1], rows, row, shelf)
-  }
 }
