@@ -5,6 +5,7 @@ import os
 import random
 import re
 import subprocess
+import sys
 
 REACH_SECONDS = {"low": 4, "middle": 0, "high": 3}
 SHELF_WIDTH = 100
@@ -14,6 +15,22 @@ def run(*arguments):
     done = subprocess.run([os.environ["PROGRAM"], *arguments], capture_output=True, encoding="utf-8")
     assert done.returncode == 0, f"{arguments} exited with {done.returncode}: {done.stderr}"
     return done.stdout
+
+
+def peak_megabytes(date, orders):
+    """Runs a night, which has to learn all of these orders, and returns the most memory that it used."""
+    write_orders(date, orders)
+    command = [os.environ["PROGRAM"], "night", "orders.csv", "--date", date]
+    with subprocess.Popen(command, stdout=subprocess.DEVNULL, stderr=subprocess.PIPE, text=True) as night:
+        notes = night.stderr.read()
+        _, status, usage = os.wait4(night.pid, 0)
+    assert status == 0 and f"learned {len(orders):,} order" in notes and "skipped" not in notes, notes
+    return usage.ru_maxrss // (1024 * 1024 if sys.platform == "darwin" else 1024)
+
+
+def write_orders(date, orders):
+    lines = [(date, number, item) for number, order in enumerate(orders) for item in order]
+    write_csv("orders.csv", "date,order,item", lines)
 
 
 def write_csv(name, header, rows):
@@ -128,8 +145,7 @@ class Warehouse:
         return orders
 
     def night(self, date, orders, made):
-        lines = [(date, number, item) for number, order in enumerate(orders) for item in order]
-        write_csv("orders.csv", "date,order,item", lines)
+        write_orders(date, orders)
         with open("made.txt", "w") as file:
             file.write("\n".join(made))
         return run("night", "orders.csv", "--made", "made.txt", "--date", date, "--format", "plain")
