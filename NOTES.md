@@ -52,7 +52,7 @@ None.
 - The memory keeps 24 companions for an item, among them any that makes up more than a 25th of all that's
   picked with it.
 - An order of any size teaches the memory which items go together. The time grows with the square of its
-  size: about 10 seconds for 16,000 different items.
+  size: about 10 seconds for 16,000 different items, and minutes for 52,000. Neither takes as much as 1 GB.
 - A move has to repay its labor both by itself and after all the moves above it on the list. Other
   mixtures aren't weighed, and in some of them a move falls short.
 - A move's printed saving is the lesser of what it saves by itself and after the moves above it.

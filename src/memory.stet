@@ -86,6 +86,9 @@ fn commonest(counts: Map<Name, F64>) -> List<Companion> {
   companions.sort_by(companion => -companion.orders)
   dropped = companions.get(companions_kept)?.orders else 0.0
   companions.truncate(companions_kept)
+
+  // Truncating keeps the room that was there, which is enough for the whole of a big order.
+  companions.shrink_to_fit()
   for edit companion in companions { companion.orders -= dropped }
   companions
 }
