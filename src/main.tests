@@ -948,6 +948,45 @@ test "the help describes --suggest" with scenarios {
   })
 }
 
+// Bolt is in aisle A. The other parts fill aisle B, but for its last shelf.
+fn write_kit(size: Int) {
+  var shelf_rows: Text = "{shelves.lines()[0]}\nA1,A,30,middle,50,40,40,50\n"
+  var item_rows: Text = "{item_header}BOLT,A1,50,30,30,5,,,\n"
+  for number in 1..=size {
+    shelf_rows += "B{number},B,{number},middle,50,40,40,50\n"
+    if number < size { item_rows += "P{number},B{number},50,30,30,5,,,\n" }
+  }
+
+  write_file("site.json", site_json.replace(`"1": 0`, `"A": 0, "B": 20`))
+  write_file("shelves.csv", shelf_rows)
+  write_file("items.csv", item_rows)
+}
+
+fn kit_orders(size: Int, date: Str) -> Text {
+  var text = "date,order,item\n"
+  for order in 1..=10 {
+    text += "{date},{order},BOLT\n"
+    for number in 1..size { text += "{date},{order},P{number}\n" }
+  }
+
+  text
+}
+
+test "a stray part is brought to the rest of its kit, on the first night and on later ones"
+    with scenarios {
+  size = each(25, 26, 31, 61, 200)
+  with_files(() => {
+    write_kit(size)
+    expect run_command(setup).exit_code == 0
+    for date in ["1999-03-01", "1999-03-02", "1999-03-03"] {
+      write_file("orders.csv", kit_orders(size, date))
+      listed = run_command("night orders.csv --date {date} --format plain").stdout
+      expect listed.contains("#1  A1 → B{size}\n  Take BOLT from A1 to B{size}\n  Saves 9 min/day.")
+      expect listed.count("#") == 1
+    }
+  })
+}
+
 type Good = oil | cup | jam | tea
 type Fortnight = Int where 0 <= it <= 5
 type MoveNumber = Int where 1 <= it <= 4
