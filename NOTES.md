@@ -51,6 +51,8 @@ None.
 - An item has to be in five of the sample's orders to be the reason for a move.
 - The memory keeps 24 companions for an item, among them any that makes up more than a 25th of all that's
   picked with it.
+- A stray part of a kit is tried on the way past the kit's other parts, however many there are. That takes five
+  of the sample's orders in which those parts are at least half of the lines.
 - An order of any size teaches the memory which items go together. The time grows with the square of its
   size: about 10 seconds for 16,000 different items, and minutes for 52,000. Neither takes as much as 1 GB.
 - A move has to repay its labor both by itself and after all the moves above it on the list. Other

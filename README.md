@@ -76,10 +76,10 @@ free room for the rows that were blank.
 
 ## How it decides
 The memory of popular items and their companions suggests places for each item, and each of those is
-tried on a random sample of past orders. Both fade by half every `half_life_days`. An order takes a
-walk from the desk past its shelves and back, and a bend or a stretch for each low or high one. A
-move takes a round trip for each cartload, the handling and a new label. A moved item then stays put
-for `rest_days`.
+tried on a random sample of past orders. Both fade by half every `half_life_days`. A part that has strayed
+from a large kit is also tried along the way past the others. An order takes a walk from the desk past its
+shelves and back, and a bend or a stretch for each low or high one. A move takes a round trip for each
+cartload, the handling and a new label. A moved item then stays put for `rest_days`.
 
 A sample of only a few hundred orders flatters the moves that it picks, so start with a few weeks of
 past orders if you have them. A night of 50,000 orders among 52,000 items takes about two seconds.

@@ -1,7 +1,6 @@
 import random
 import ./fixtures { basis_of, every_move, item_on, one_aisle, random_basis, shelf_at, swap_of }
 import ./layout { Layout }
-import ./memory { Order }
 import ./units { Meters }
 
 fn search(basis: Basis) -> List<List<Step>> {
@@ -145,7 +144,13 @@ data Stray {
   is_gap_taken: Bool,  // By an item that nobody orders, so that it takes a swap.
   missing_lines: Few,  // From each order.
   single_orders: Few,  // Of each part, by itself.
+  other_lines: Few,    // In each order, for goods from the next aisle.
+  has_stock_count: Bool,
   more_nights: Few,
+}
+
+fn Stray.gap(self, seed: Int) -> Size {
+  if @is_gap_last { @parts } else { 1 + seed.floor_mod(@parts) }
 }
 
 fn Stray.basis(self, seed: Int) -> Basis {
@@ -153,19 +158,28 @@ fn Stray.basis(self, seed: Int) -> Basis {
   shelves["astray"] = shelf_at(0, 0, 30)
   items["bolt"] = item_on("astray")
   var kits: List<Order> = List.filled(1 + @more_kits, [])
-  gap = if @is_gap_last { @parts } else { 1 + rng.below(@parts) }
+  gap = @gap(seed)
   for stop in 1..=@parts {
     shelves["S{stop}"] = shelf_at(stop, 20, Meters(stop))
     if stop != gap or @is_gap_taken { items["item {stop}"] = item_on("S{stop}") }
     if stop != gap { kits[stop % kits.size].push("item {stop}") }
   }
 
-  var sample = List<Order>()
+  for stop in 101..=400 {
+    shelves["S{stop}"] = shelf_at(stop, 24, 1)
+    items["item {stop}"] = Item { ..item_on("S{stop}"), is_pinned: true }
+  }
+
+  var sample: List<Order> = if @has_stock_count { [items.keys()] } else { [] }
   for kit in kits {
     for _ in 0..10 {
       var order = kit + ["bolt"]
       if rng.chance(0.5) { rng.shuffle(edit order) }
       for _ in 0..min(@missing_lines, order.size / 10) { order.swap_remove(rng.below(order.size)) }
+      for _ in 0..min(@other_lines, order.size / 10) {
+        order.push_unique("item {101 + rng.below(300)}")
+      }
+
       sample.push(order)
     }
 
@@ -177,7 +191,7 @@ fn Stray.basis(self, seed: Int) -> Basis {
   basis
 }
 
-test "for a stray part of any kit, the search gains nearly as much as trying its every move" (
+test "for a stray part of any kit, the search gains nearly as much as taking it to the gap" (
   stray: Stray,
   seed: Int,
 ) {
@@ -189,14 +203,15 @@ test "for a stray part of any kit, the search gains nearly as much as trying its
     memory.add(basis.sample)
   }
 
-  moves = basis.layout.shelves.keys()[1..].map(to => {
-    there = basis.layout.items.keys().filter(name => basis.layout.items[name].home == to)
-    [Step { item: "bolt", from: "astray", to }]
-      + there.map(item => Step { item, from: to, to: "astray" })
-  })
+  gap = "S{stray.gap(seed)}"
+  steps = if stray.is_gap_taken {
+    swap_of("bolt", "astray", "item {stray.gap(seed)}", gap)
+  } else {
+    [Step { item: "bolt", from: "astray", to: gap }]
+  }
 
-  best = moves.map(steps => profit_of(basis, [steps])).max() else panic("the aisle has shelves")
-  expect profit_of(basis, candidates(basis, memory).first_items(1)) >= 0.9 * best
+  expect profit_of(basis, candidates(basis, memory).first_items(1))
+    >= 0.9 * profit_of(basis, [steps])
 }
 
 test "whichever of the chosen moves are made, every shelf keeps its limits" {

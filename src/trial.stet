@@ -1,7 +1,7 @@
 // Tries single moves against the sample, quickly enough to try many thousands. It gives the same
 // answer as `Basis.saving`, but only looks at the legs of each route that a move changes.
 import ./aisles { Spot }
-import ./layout { Shelf, Step }
+import ./layout { Layout, Shelf, Step }
 import ./memory { orders_by_item }
 import ./payback { Basis }
 import ./site { Site }
@@ -14,19 +14,27 @@ pub type Trial {
   orders_of: Map<Name, List<Size>>,
 }
 
-data Stop { number: Size, spot: Spot }
+pub data Stop { number: Size, spot: Spot }
 
-pub fn Trial.new(basis: Basis) -> Trial {
-  routes = basis.sample.map(order => {
-    stops = order.filter_map(name => {
-      item = try basis.layout.items.get(name)
-      shelf = basis.layout.shelves[item.home]
-      Stop { number: shelf.stop, spot: shelf.spot }
-    })
-
-    stops.sorted_by(stop => stop.number)
+// Returns the stops that an order of these items makes, in pick-list order.
+pub fn route_of(layout: Layout, order: [Name]) -> List<Stop> {
+  stops = order.filter_map(name => {
+    item = try layout.items.get(name)
+    shelf = layout.shelves[item.home]
+    Stop { number: shelf.stop, spot: shelf.spot }
   })
 
+  stops.sorted_by(stop => stop.number)
+}
+
+// Returns the extra time for a route to visit this shelf too.
+pub fn detour_to(site: Site, route: [Stop], shelf: Shelf) -> Seconds {
+  next = route.partition_point(stop => stop.number < shelf.stop)
+  detour(site, route, next - 1, shelf.spot, next)
+}
+
+pub fn Trial.new(basis: Basis) -> Trial {
+  routes = basis.sample.map(order => route_of(basis.layout, order))
   orders_of = orders_by_item(basis.sample)
   Trial { site: basis.site, shelves: basis.layout.shelves, routes, orders_of }
 }
@@ -34,6 +42,16 @@ pub fn Trial.new(basis: Basis) -> Trial {
 // Returns the positions of the sample's orders that have this item, lowest first.
 pub fn Trial.orders_with(self, item: Name) -> [Size] {
   if @orders_of.get(item) is some(orders) { orders } else { [] }
+}
+
+// Returns how much quicker the sample would be walked if this item's shelf were never out of the
+// way.
+pub fn Trial.detours_for(self, item: Name, home: Shelf) -> Seconds {
+  @orders_with(item).sum(order => {
+    route = @routes[order]
+    at = route.partition_point(stop => stop.number < home.stop)
+    detour(@site, route, at - 1, home.spot, at + 1)
+  })
 }
 
 // The steps are either one move into free room or the two halves of a swap.
@@ -64,12 +82,13 @@ fn Trial.walk_saving(self, route: [Stop], from: Shelf, to: Shelf) -> Seconds {
   joining = route.partition_point(stop => stop.number < to.stop)
   before = if joining - 1 == leaving { joining - 2 } else { joining - 1 }
   after = if joining == leaving { joining + 1 } else { joining }
-  @detour(route, leaving - 1, from.spot, leaving + 1) - @detour(route, before, to.spot, after)
+  detour(@site, route, leaving - 1, from.spot, leaving + 1)
+    - detour(@site, route, before, to.spot, after)
 }
 
 // Returns the extra time to visit a spot between two stops. Past either end of a route is the desk.
-fn Trial.detour(self, route: [Stop], before: Int, spot: Spot, after: Int) -> Seconds {
-  start = route.get(before)?.spot else @site.map.desk
-  end = route.get(after)?.spot else @site.map.desk
-  @site.walk_time(start, spot) + @site.walk_time(spot, end) - @site.walk_time(start, end)
+fn detour(site: Site, route: [Stop], before: Int, spot: Spot, after: Int) -> Seconds {
+  start = route.get(before)?.spot else site.map.desk
+  end = route.get(after)?.spot else site.map.desk
+  site.walk_time(start, spot) + site.walk_time(spot, end) - site.walk_time(start, end)
 }
