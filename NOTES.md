@@ -54,7 +54,7 @@ None.
 - A stray part of a kit is tried on the way past the kit's other parts, however many there are. That takes five
   of the sample's orders in which those parts are at least half of the lines.
 - An order of any size teaches the memory which items go together. The time grows with the square of its
-  size: about 10 seconds for 16,000 different items, and minutes for 52,000. Neither takes as much as 1 GB.
+  size: about 4 seconds for 16,000 different items, and a minute for 52,000. Neither takes as much as 1 GB.
 - A move has to repay its labor both by itself and after all the moves above it on the list. Other
   mixtures aren't weighed, and in some of them a move falls short.
 - A move's printed saving is the lesser of what it saves by itself and after the moves above it.

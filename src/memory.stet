@@ -57,7 +57,8 @@ pub fn Memory.add(edit self, orders: [Order]) {
     edit trace = @traces.get_or_insert(name, Trace {})
     trace.picks += F64(positions.size)
 
-    var counts = Map.of(trace.companions, companion => (companion.item, companion.orders))
+    var counts = Map<Str, F64>()
+    for companion in trace.companions { counts[companion.item] = companion.orders }
     for at in positions {
       for other in orders[at] {
         if other != name { counts.get_or_insert(other, 0.0) += 1.0 }
@@ -81,14 +82,12 @@ pub fn orders_by_item(orders: [Order]) -> Map<Name, List<Size>> {
 // Every count is lowered by the highest one that's dropped, as in Misra and Gries's method.
 // Otherwise a newcomer would have to beat weeks of its rivals' orders in one night, and might never
 // get in.
-fn commonest(counts: Map<Name, F64>) -> List<Companion> {
-  var companions = counts.map((item, orders) => Companion { item, orders })
-  companions.sort_by(companion => -companion.orders)
-  dropped = companions.get(companions_kept)?.orders else 0.0
-  companions.truncate(companions_kept)
+fn commonest(counts: Map<Str, F64>) -> List<Companion> {
+  var ranked = counts.map((item, orders) => (item, orders))
+  ranked.sort_by(((_, orders)) => -orders)
+  dropped = ranked.get(companions_kept)?.1 else 0.0
 
-  // Truncating keeps the room that was there, which is enough for the whole of a big order.
-  companions.shrink_to_fit()
-  for edit companion in companions { companion.orders -= dropped }
-  companions
+  // This is a new list, since one that was cut short would keep room for the whole of a big order.
+  kept = ranked.first_items(companions_kept)
+  kept.map(((item, orders)) => Companion { item, orders: orders - dropped })
 }
