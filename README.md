@@ -83,7 +83,8 @@ cartload, the handling and a new label. A moved item then stays put for `rest_da
 
 A sample of only a few hundred orders flatters the moves that it picks, so start with a few weeks of
 past orders if you have them. A night of 50,000 orders among 52,000 items takes about two seconds.
-Suggesting shelves for 4,000 of them takes half a second, and for all of them about ten seconds.
+Suggesting shelves for 4,000 of them takes half a second, and for all of them about ten seconds. An order may
+be of any size, but one of all 52,000 items takes about a minute to learn.
 
 ## What's proved, and what's tested
 Proved:
@@ -100,13 +101,15 @@ Proved:
   that every item's zones have a shelf, and that check is proved right. `misplaced` finds just the items
   whose home doesn't suit them, each with the right reason.
 - **Suggestions.** Asking for them writes no file, and they have the same rows as `misplaced`. A suggested shelf
-  is open, in one of the item's zones and not declined for it, and the item isn't pinned or resting.
+  is open, in one of the item's zones and not declined for it, and the item isn't pinned or resting. An item
+  gets none while it's where the last list found it, unless its move there is made or is declined today.
 - **Room for suggestions.** A shelf can take all that one sheet of suggestions sends to it, beside what's on it
   now. That doesn't cover an earlier sheet or a later list, which may use the same room. That the last list
   is left the room it needs is only tested.
-- **The nearest shelf.** An item that's free to move gets the nearest shelf that suits it and has room left after
-  the rows above, and a tie goes to the first. Its cell is blank only if there's none. Shelves that are declined
-  or held for the list are passed over, and it's only tested that no others are.
+- **The nearest shelf.** A misplaced item that isn't pinned, resting or left to the list gets the nearest shelf
+  that suits it and has room left after the rows above, and a tie goes to the first. Its cell is blank only if
+  there's none. Shelves that are declined or held for the list are passed over, and it's only tested that no
+  others are.
 - **Declined moves.** `decline` declines all the numbers that it's given, and no others, or else fails. A
   move can be declined just if it was listed, isn't made, and wasn't last listed after the date. It's
   declined for `rest_days`, or until an earlier decline's date if that's later, and nothing brings that
@@ -138,14 +141,19 @@ Only tested:
   never saw.
 - That good moves are found. On small warehouses, the search gains at least 90% of what trying every
   move does, with or without zones, pins and declines. It finds the one allowed shelf behind 100 better
-  ones that are forbidden, and a declined move returns on its date under its old number.
+  ones that are forbidden, and a declined move returns on its date under its old number. A stray part is
+  brought to the rest of its kit, for kits of up to 200 parts.
 - Walking distances, and which room is held for the last list. A slow model checks each suggestion by trying
-  every mixture of the moves on its shelf.
+  every mixture of the moves on its shelf. In generated runs, no mixture of the papers that staff haven't been
+  told to throw away overfills a shelf.
 - That a shelf can be suggested again once its decline ends, or once the listed move that held it is made or
   another list is printed.
 - That `moved` and `setup` accept what fits, even if it's misplaced or pinned. The proofs say what they do
   when they accept it.
-- Which columns a file has, the order and the count of misplaced items, and the lines that `decline` prints.
+- Which columns a file has, and that `setup` names each one that it ignores.
+- The order and the count of misplaced items, and the lines that `decline` prints.
+- That big orders take under 1 GB among 52,000 items. The script for one order of all of them is in slow/, and
+  is run by hand.
 - The fading, that each order is remembered with the right items, reading the files and all the printing.
 - That what one run saves is what the next one finds. Generated runs, with dates in any order, are
   compared with a model that knows only the commands and the printed lists.
