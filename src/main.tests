@@ -651,6 +651,14 @@ test "no-break spaces around a column's name are trimmed" with scenarios {
   })
 }
 
+test "two headings that are the same spaces count as the same name" with scenarios {
+  with_files(() => {
+    write_shelves_with(["\t,\t", ",", ",", ",", ","])
+    expect run_command(setup)
+      == refused(1, "shelves.csv: two columns have the same name, on line 1")
+  })
+}
+
 type Word = zone | zones | closed | pinned | pined | description | max_kg | weight_kg | nameless
 type Space = absent | plain | tab | no_break | narrow | figure
 
@@ -680,7 +688,9 @@ test "setup reads each column or says that it doesn't, however it's spelled" (
 
   words = headings.map(heading => heading.word)
   named = words.filter(word => word != :nameless) + [required]
-  is_refused = Set.of(named).size < named.size or (words.has(wrong) and not words.has(right))
+  written = headings.map(heading => heading.text()).filter(text => not text.is_empty())
+  has_repeat = Set.of(named).size < named.size or Set.of(written).size < written.size
+  is_refused = has_repeat or (words.has(wrong) and not words.has(right))
   with_files(() => {
     write_file("shelves.csv", without_last_two_columns(zoned_shelves()))
     write_file("items.csv", without_last_two_columns(zoned_items))
