@@ -35,10 +35,15 @@ fn orders_for(item: Str, date: Str) -> Text {
   text
 }
 
-const setup = "setup site.json shelves.csv items.csv"
+pub const setup = "setup site.json shelves.csv items.csv"
+
+// The machine has no files, and its clock starts in 2000.
+pub fn on_a_new_machine(scene: fn()) { scenarios.run(main, autostart: false, scene) }
+
+pub fn wait_days(days: Int) { expect tasks.sleep(24h * days) == :woke }
 
 fn with_files(scene: fn()) {
-  scenarios.run(main, autostart: false, () => {
+  on_a_new_machine(() => {
     write_file("site.json", site_json)
     write_file("shelves.csv", shelves)
     write_file("items.csv", items_on("ABCD"))
@@ -56,7 +61,7 @@ fn with_warehouse(scene: fn()) {
   })
 }
 
-fn refused(exit_code: Int, message: Str) -> CommandResult {
+pub fn refused(exit_code: Int, message: Str) -> CommandResult {
   CommandResult { exit_code, stderr: "shelf-moves: {message}\n" }
 }
 
