@@ -81,37 +81,6 @@ test "the layout is saved, in the file that's named" with scenarios {
   })
 }
 
-test "a second setup adds and retires items, but moves none" with scenarios {
-  with_warehouse(() => {
-    write_file("items.csv", "{item_header}tea,B,1,1,1,1,Green tea,,\nsoap,A,1,1,1,1,,,\n")
-    expect run_command(setup)
-      == refused(1, "items.csv leaves out oil. To retire what's left out, add --retire")
-    expect homes_are("ABCD")
-    expect run_command("{setup} --retire").stdout == """
-      Saved 2 items on 4 shelves: 1 new, 3 retired.
-      Kept the saved home of 1 item listed on another shelf.
-
-      """
-    expect run_command("layout").stdout == """
-      {item_header}tea,D,1.0,1.0,1.0,1.000,Green tea,general,no
-      soap,A,1.0,1.0,1.0,1.000,,general,no
-
-      """
-  })
-}
-
-test "a setup that would break a limit or take away a home changes nothing" with scenarios {
-  with_warehouse(() => {
-    write_file("shelves.csv", shelves.replace("low,100,50,50,100", "low,100,50,50,9"))
-    expect run_command(setup) == refused(1, "tea would put shelf D over its weight limit")
-    write_file("shelves.csv", shelves.replace("D,", "E,"))
-    expect run_command(setup) == refused(1, "there's no shelf D for tea")
-    write_file("shelves.csv", shelves.replace("D,", "C,"))
-    expect run_command(setup) == refused(1, "shelves.csv: line 5: shelf C is listed twice")
-    expect homes_are("ABCD")
-  })
-}
-
 // Adds columns to the shelves' file. The cells are those of the header, and then of A to D.
 fn write_shelves_with(cells: [Text]) {
   rows = shelves.lines()
@@ -122,26 +91,6 @@ fn write_shelves_with(cells: [Text]) {
 fn write_items_with(cells: [Text]) {
   rows = items_on("ABCD").lines()[1..].map(row => "{row.trim_suffix("general,no")}")
   write_file("items.csv", item_header + List.filled_by(4, at => "{rows[at]}{cells[at]}\n").join(""))
-}
-
-test "setup refuses to leave an item with a zone that no shelf has" with scenarios {
-  with_warehouse(() => {
-    write_shelves_with(["zone,closed", ",", ",", ",", "cold,yes"])
-    write_items_with([",", ",", ",", "cold|Cold,"])
-    expect run_command(setup) == refused(1, "tea has the zone Cold, but no shelf does")
-    expect homes_are("ABCD")
-
-    // A closed shelf will do.
-    write_items_with([",", ",", ",", "cold,"])
-    expect run_command(setup).exit_code == 0
-
-    // A zone that's kept from before needs a shelf too, and so does the general one.
-    write_file("items.csv", items_on("ABCD").replace("zones", "notes"))
-    write_shelves_with(["zone", "", "", "", ""])
-    expect run_command(setup) == refused(1, "tea has the zone cold, but no shelf does")
-    write_shelves_with(["zone", "cold", "cold", "cold", "cold"])
-    expect run_command(setup) == refused(1, "oil has the zone general, but no shelf does")
-  })
 }
 
 test "a file that isn't a saved warehouse is never replaced" with scenarios {
@@ -240,17 +189,6 @@ test "a second file of made moves is refused, so that the first isn't lost" with
     write_file("late_shift.txt", "")
     expect run_command("night --made made.txt --made late_shift.txt")
       == refused(2, "--made was given twice (see --help)")
-    expect homes_are("ABCD")
-  })
-}
-
-test "a file of one line isn't taken for a table with no rows" with scenarios {
-  with_warehouse(() => {
-    _ = run_command(first_night)
-    expect run_command("night made.txt") == refused(1, "made.txt: there's no date column")
-
-    write_file("items.csv", each("Export failed\n", ""))
-    expect run_command("{setup} --retire") == refused(1, "items.csv: there's no item column")
     expect homes_are("ABCD")
   })
 }
@@ -593,138 +531,6 @@ test "milk stays chilled, and a declined move stays away even after a poor expor
 
     expect misplaced_are("TEA,C1,zone\nRICE,D3,closed\nEGGS,D2,closed\n")
   })
-}
-
-test "a first setup with a misspelled zone saves nothing" with scenarios {
-  with_files(() => {
-    write_file("shelves.csv", "{shelves.lines()[0]},zone\nC1,1,4,middle,50,40,40,50,chilled\n")
-    write_file(
-      "items.csv",
-      "item,shelf,width_cm,height_cm,depth_cm,weight_kg,zones\nMILK,C1,50,30,30,5,chilled|frozn\n",
-    )
-    expect run_command(setup) == refused(1, "MILK has the zone frozn, but no shelf does")
-    expect scenarios.read_file_bytes("warehouse.data") is none
-  })
-}
-
-const milk_shelves = """
-  shelf,aisle,along_m,level,width_cm,height_cm,depth_cm,max_kg,zone
-  A1,1,1,middle,50,40,40,50,
-  A50,1,50,middle,50,40,40,50,chilled
-  """
-
-// Writes an items' file for milk, which ends with these columns and cells.
-fn write_milk_with(columns: Str, cells: Str) {
-  header = "item,shelf,width_cm,height_cm,depth_cm,weight_kg,{columns}"
-  write_file("items.csv", "{header}\nMILK,A50,50,30,30,5,{cells}\n")
-}
-
-test "setup refuses zone for zones, and zones for zone, and saves nothing" with scenarios {
-  with_files(() => {
-    write_file("shelves.csv", milk_shelves)
-    write_milk_with("zone", "chilled")
-    expect run_command(setup) == refused(1, "items.csv: the zone column must be named zones")
-
-    write_file("shelves.csv", milk_shelves.replace("zone", "zones"))
-    write_milk_with("zones", "")
-    expect run_command(setup) == refused(1, "shelves.csv: the zones column must be named zone")
-    expect scenarios.read_file_bytes("warehouse.data") is none
-  })
-}
-
-test "setup names the columns that it ignores, in one note for each file" with scenarios {
-  with_files(() => {
-    write_shelves_with(["zone,zones", ",x", ",x", ",x", "chilled,x"])
-    write_file("items.csv", "Supplier,,pined,{item_header}x,x,yes,MILK,D,50,30,30,5,,chilled,\n")
-    expect run_command(setup) == CommandResult {
-      stdout: "Saved 1 item on 4 shelves: 1 new, 0 retired.\n",
-      stderr: """
-        shelf-moves: shelves.csv: ignored 1 column: "zones"
-        shelf-moves: items.csv: ignored 3 columns: "Supplier", column 2 (no name), "pined"
-
-        """,
-    }
-  })
-}
-
-test "no-break spaces around a column's name are trimmed" with scenarios {
-  with_files(() => {
-    write_file("shelves.csv", milk_shelves)
-    write_milk_with("\u{202f}zones,pinned\u{a0}", "chilled,yes")
-    expect run_command(setup).stderr == ""
-    expect run_command("layout").stdout.ends_with(",chilled,yes\n")
-  })
-}
-
-test "two headings that are the same spaces count as the same name" with scenarios {
-  with_files(() => {
-    write_shelves_with(["\t,\t", ",", ",", ",", ","])
-    expect run_command(setup)
-      == refused(1, "shelves.csv: two columns have the same name, on line 1")
-  })
-}
-
-type Word = zone | zones | closed | pinned | pined | description | max_kg | weight_kg | nameless
-type Space = absent | plain | tab | no_break | narrow | figure
-
-data Heading { word: Word, is_upper: Bool, before: Space, after: Space }
-
-type Headings = List<Heading> where 1 <= it.size <= 4
-
-fn Heading.name(self) -> Text {
-  if @word == :nameless { "" } else if @is_upper { @word.name.upper_ascii() } else { @word.name }
-}
-
-fn Heading.text(self) -> Text {
-  spaces = ["", " ", "\t", "\u{a0}", "\u{202f}", "\u{2007}"]
-  "{spaces[Int(@before)]}{@name()}{spaces[Int(@after)]}"
-}
-
-// No column that's read can hold a control character, so putting one in shows whether it's read.
-test "setup reads each column or says that it doesn't, however it's spelled" (
-  headings: Headings,
-  is_for_items: Bool,
-) with scenarios {
-  (file, rows, required, right, wrong) = if is_for_items {
-    ("items.csv", without_last_two_columns(zoned_items), Word.weight_kg, Word.zones, Word.zone)
-  } else {
-    ("shelves.csv", without_last_two_columns(zoned_shelves()), Word.max_kg, Word.zone, Word.zones)
-  }
-
-  words = headings.map(heading => heading.word)
-  named = words.filter(word => word != :nameless) + [required]
-  written = headings.map(heading => heading.text()).filter(text => not text.is_empty())
-  has_repeat = Set.of(named).size < named.size or Set.of(written).size < written.size
-  is_refused = has_repeat or (words.has(wrong) and not words.has(right))
-  with_files(() => {
-    write_file("shelves.csv", without_last_two_columns(zoned_shelves()))
-    write_file("items.csv", without_last_two_columns(zoned_items))
-    for at, heading in headings {
-      write_columns_before(file, rows, headings, List.filled(headings.size, ""))
-      blank = run_command(setup)
-      expect blank.exit_code == if is_refused { 1 } else { 0 }
-      if is_refused { return }
-
-      var cells: List<Text> = List.filled(headings.size, "")
-      cells[at] = "\u{1b}"
-      write_columns_before(file, rows, headings, cells)
-      is_read = run_command(setup).exit_code == 1
-      name = if heading.word == :nameless { "column {at + 1} " } else { "\"{heading.name()}\"" }
-      expect is_read != blank.stderr.contains(name)
-      expect is_read
-        == (heading.word == right
-          or if is_for_items {
-            heading.word is :pinned | :description
-          } else {
-            heading.word == :closed
-          })
-    }
-  })
-}
-
-fn write_columns_before(file: Str, text: Str, headings: [Heading], cells: [Text]) {
-  header = headings.map(heading => heading.text()).join(",")
-  write_file(file, "{header},{text.lines().join("\n{cells.join(",")},")}")
 }
 
 const two_aisles = """

@@ -19,16 +19,16 @@ pub fn write_site(aisles_m: Str = `"A": 0`, cross_aisles_m: Str = "0", settings:
 
 // Unless the table says otherwise, the shelves are at the middle level of aisle A, and 10, 20, 30 m
 // and so on from the desk.
-pub fn write_shelves(shelves: Str, sizes: Sizes = :large) {
+pub fn write_shelves(sizes: Sizes, shelves: Str) {
   columns = "aisle,along_m,level,width_cm,height_cm,depth_cm,max_kg"
   write_file("shelves.csv", with_columns(shelves, columns, row => {
     ["A", "{10 * row}", "middle"] + sizes.shelf.map(number => "{number}")
   }))
 }
 
-pub fn write_items(items: Str, sizes: Sizes = :large, file: Str = "items.csv") {
+pub fn write_items(sizes: Sizes, items: Str) {
   columns = "width_cm,height_cm,depth_cm,weight_kg"
-  write_file(file, with_columns(items, columns, _ => sizes.item.map(number => "{number}")))
+  write_file("items.csv", with_columns(items, columns, _ => sizes.item.map(number => "{number}")))
 }
 
 // Adds those of the columns that the table lacks. Rows are counted from 1.
@@ -62,12 +62,17 @@ fn without_padding(line: Str) -> Text {
 
 expect without_padding(`TEA,  A1,   "Tea, green"`) == `TEA,A1,"Tea, green"`
 
-// The orders are numbered from 1.
+// An order's name starts with its first item, so that files for other items don't share it.
 pub fn write_orders(file: Str, date: Str, orders: [List<Text>]) {
   var text = "date,order,item\n"
   for at, order in orders {
-    for item in order { text += "{date},{at + 1},{item}\n" }
+    for item in order { text += "{date},{order[0]} {at},{item}\n" }
   }
 
   write_file(file, text)
+}
+
+// Writes twenty orders for this item alone, in a file that's named after it, such as tea.csv.
+pub fn write_orders_for(item: Str, date: Str) {
+  write_orders("{item}.csv", date, List.filled(20, [item]))
 }

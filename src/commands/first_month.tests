@@ -44,24 +44,18 @@ test "a move is listed, printed and confirmed, and its items rest for four weeks
   on_a_new_machine(() => {
     wait_days(365 * 27)
     write_site()
-    write_shelves(
-      """
-        shelf, along_m, level
-        A2,    2,       middle
-        A10,   10,      high
-        A30,   30,      low
-        """,
-      :small,
-    )
-    write_items(
-      """
-        item, shelf, weight_kg, description
-        OIL,  A2,    5,         Oil & <wax>
-        JAM,  A10,   5,
-        TEA,  A30,   30,        "Tea, green"
-        """,
-      :small,
-    )
+    write_shelves(:small, """
+      shelf, along_m, level
+      A2,    2,       middle
+      A10,   10,      high
+      A30,   30,      low
+      """)
+    write_items(:small, """
+      item, shelf, weight_kg, description
+      OIL,  A2,    5,         Oil & <wax>
+      JAM,  A10,   5,
+      TEA,  A30,   30,        "Tea, green"
+      """)
     expect run_command(setup)
       == CommandResult { stdout: "Saved 3 items on 3 shelves: 3 new, 0 retired.\n" }
 
