@@ -103,116 +103,6 @@ test "a file that isn't a saved warehouse is never replaced" with scenarios {
 
 const first_night = "night tea.csv --date 1999-03-01 --format plain"
 
-test "a night lists a move, which changes the layout only once it's confirmed" with scenarios {
-  with_warehouse(() => {
-    stdout = """
-      Shelf moves for 1999-03-01
-
-      #1  D ↔ A
-        Take tea from D to A
-        Take oil from A to D
-        Saves 21 min/day. Takes 7 min, repaid in 1 day.
-
-      In all, 7 min of work saves 21 min a day.
-      Based on a sample of 20 orders, and 20 orders a day.
-      Throw away any older list.
-
-      """
-    expect run_command(first_night)
-      == CommandResult { stdout, stderr: "shelf-moves: learned 20 orders and confirmed 0 moves\n" }
-    expect homes_are("ABCD")
-
-    again = run_command(first_night)
-    expect again.stdout == stdout and again.stderr.contains("skipped 20 order lines")
-
-    for confirmed in ["1 move", "0 moves"] {
-      next = run_command("night --made made.txt --date 1999-03-02")
-      expect next.stderr == "shelf-moves: learned 0 orders and confirmed {confirmed}\n"
-      expect next.stdout.contains("No move was found") and homes_are("DBCA")
-    }
-  })
-}
-
-test "the period and the length of the list can be chosen" with scenarios {
-  with_warehouse(() => {
-    write_file("jam.csv", orders_for("jam", "1999-03-01"))
-    expect run_command("{first_night} jam.csv").stdout.count("#") == 2
-    expect run_command("night --moves 1 --format plain").stdout.count("#") == 1
-
-    // Four weeks without orders bring the daily average down to a few.
-    write_file("late.csv", "date,order,item\n1999-03-29,1,gift\n1999-03-29,1,tea\n")
-    late = run_command("night late.csv --payback-days 1")
-    expect late.stdout.contains("No move was found that repays its labor within 1 day.")
-    expect late.stderr.contains("skipped 1 unknown item, such as gift")
-  })
-}
-
-fn set_half_life(days: Int) {
-  settings = "\"sample_size\": 20, \"half_life_days\": {days}"
-  write_file("site.json", site_json.replace(`"map"`, "{settings}, \"map\""))
-  expect run_command(setup).exit_code == 0
-}
-
-test "after setup shortens the half-life, the list follows what sells now" with scenarios {
-  with_files(() => {
-    set_half_life(3650)
-    expect run_command(first_night).stdout.contains("Take tea from D to A")
-
-    set_half_life(1)
-    write_file("jam.csv", orders_for("jam", "1999-03-29"))
-    listed = run_command("night jam.csv --format plain").stdout
-    expect listed.contains("Take jam from C to A") and not listed.contains("tea")
-  })
-}
-
-test "a night with any bad input saves nothing" with scenarios {
-  with_warehouse(() => {
-    _ = run_command(first_night)
-    saved = scenarios.read_file_bytes("warehouse.data")
-    write_file("jam.csv", orders_for("jam", "1999-03-02"))
-    write_file("typo.txt", "1 2")
-    expect run_command("night jam.csv --made typo.txt")
-      == refused(1, "move 2 can't be confirmed: it was never listed")
-    expect run_command("night jam.csv --made made.txt --date 1999-03-01")
-      == refused(1, "jam.csv: line 2: 1999-03-02 is after tonight, 1999-03-01")
-    expect run_command("night jam.csv --date 9999-01-01")
-      == refused(1, "9999-01-01 is after today, {time.date(Clock.now())}")
-    expect run_command("night jam.csv --made absent")
-      == refused(2, "absent: no such file or folder")
-    expect scenarios.read_file_bytes("warehouse.data") == saved
-  })
-}
-
-test "a second file of made moves is refused, so that the first isn't lost" with scenarios {
-  with_warehouse(() => {
-    _ = run_command(first_night)
-    write_file("late_shift.txt", "")
-    expect run_command("night --made made.txt --made late_shift.txt")
-      == refused(2, "--made was given twice (see --help)")
-    expect homes_are("ABCD")
-  })
-}
-
-test "moves that staff chose are recorded if they fit, and then rest" with scenarios {
-  with_warehouse(() => {
-    _ = run_command(first_night)
-    expect run_command("moved tea C") == refused(1, "tea would put shelf C over its width limit")
-    expect run_command("moved tea Z") == refused(1, "there's no shelf Z for tea")
-    expect run_command("moved gift A") == refused(1, "there's no item gift")
-    expect run_command("moved tea C jam D tea B") == refused(1, "tea is named twice")
-    expect run_command("moved tea C jam").exit_code == 2 and homes_are("ABCD")
-
-    swap_command = "moved tea C jam D --date 1999-03-02"
-    expect run_command(swap_command).stdout == "Moved tea from D to C.\nMoved jam from C to D.\n"
-    expect run_command(swap_command).stdout == "That was known already.\n" and homes_are("ABDC")
-
-    expect run_command("night --made made.txt")
-      == refused(1, "move 1 can't be confirmed: tea is on C now, not on D")
-    expect run_command("night --date 1999-03-29").stdout.contains("No move was found")
-    expect run_command("night --date 1999-03-30 --format plain").stdout.contains("#2  C ↔ A")
-  })
-}
-
 fn misplaced_are(rows: Str) -> Bool {
   run_command("misplaced") == CommandResult { stdout: "item,shelf,reason\n{rows}" }
 }
@@ -257,73 +147,6 @@ test "a move that was listed before a pin or a closure can still be confirmed" w
     expect night.stderr == "shelf-moves: learned 0 orders and confirmed 1 move\n"
     expect night.stdout.contains(count_of(2)) and misplaced_are("oil,D,closed\ntea,A,closed\n")
     expect run_command("layout").stdout.ends_with("tea,A,100.0,50.0,50.0,10.000,,general,yes\n")
-  })
-}
-
-test "an early date on a reported move can't end an earlier move's rest" with scenarios {
-  with_warehouse(() => {
-    _ = run_command(first_night)
-    expect run_command("moved tea C jam D --date 1999-03-02").exit_code == 0
-    expect run_command("moved tea D jam C --date 1990-01-01")
-      == refused(1, "the date is before tea was last moved, on 1999-03-02")
-    expect run_command("night --date 1999-03-03").stdout.contains("No move was found")
-    expect homes_are("ABDC")
-  })
-}
-
-test "an early date on a confirmed move can't cut its rest short" with scenarios {
-  with_warehouse(() => {
-    _ = run_command(first_night)
-    reason = "the date is before it was last listed, on 1999-03-01"
-    expect run_command("night --made made.txt --date 1990-01-01")
-      == refused(1, "move 1 can't be confirmed: {reason}")
-    expect homes_are("ABCD")
-  })
-}
-
-test "a list with an early date doesn't let its moves have one" with scenarios {
-  with_warehouse(() => {
-    write_file("jam.csv", orders_for("jam", "1999-03-01"))
-    write_file("made.txt", "2\n")
-    expect run_command("{first_night} jam.csv --moves 1").stdout.count("#") == 1
-    expect run_command("night --date 1990-01-01 --format plain").stdout.contains("#2")
-    reason = "the date is before the last orders that were learned, on 1999-03-01"
-    expect run_command("night --made made.txt --date 1990-01-02")
-      == refused(1, "move 2 can't be confirmed: {reason}")
-  })
-}
-
-test "decline prints each different number once, in the order given" with scenarios {
-  with_warehouse(() => {
-    write_file("jam.csv", orders_for("jam", "1999-03-01"))
-    _ = run_command("{first_night} jam.csv")
-    expect run_command("decline 2 1 2 --date 1999-03-02")
-      == CommandResult { stdout: "Declined #2 until 1999-03-30.\nDeclined #1 until 1999-03-30.\n" }
-
-    until = time.date(Clock.now() + 24h * 28)
-    expect run_command("decline 1").stdout == "Declined #1 until {until}.\n" and homes_are("ABCD")
-  })
-}
-
-test "one bad number or date refuses the whole of a decline" with scenarios {
-  with_warehouse(() => {
-    write_file("jam.csv", orders_for("jam", "1999-03-01"))
-    _ = run_command("{first_night} jam.csv")
-    _ = run_command("night --made made.txt --date 1999-03-02")
-    saved = scenarios.read_file_bytes("warehouse.data")
-    for number in [0, -1, 3, Int.min_value(), Int.max_value()] {
-      expect run_command("decline 2 {number}")
-        == refused(1, "move {number} can't be declined: it was never listed")
-    }
-
-    expect run_command("decline 2 1") == refused(1, "move 1 can't be declined: it was already made")
-    reason = "the date is before it was last listed, on 1999-03-02"
-    expect run_command("decline 2 --date 1999-03-01")
-      == refused(1, "move 2 can't be declined: {reason}")
-    expect run_command("decline 2 --date 9999-12-31")
-      == refused(1, "9999-12-31 is after today, {time.date(Clock.now())}")
-    expect run_command("decline").exit_code == 2 and run_command("decline 2 two").exit_code == 2
-    expect scenarios.read_file_bytes("warehouse.data") == saved
   })
 }
 

@@ -1,0 +1,95 @@
+// What a night learns and lists, and what it refuses.
+import time
+import server/scenarios { CommandResult, run_command, write_file }
+import ../main { refused, setup }
+import ./files { write_orders_for, write_site }
+import ./four_goods { after_setup, before_setup, first_night, homes_are }
+
+test "a night lists a move, which changes the layout only once it's confirmed" with scenarios {
+  after_setup(() => {
+    stdout = """
+      Shelf moves for 1999-03-01
+
+      #1  D ↔ A
+        Take tea from D to A
+        Take oil from A to D
+        Saves 21 min/day. Takes 7 min, repaid in 1 day.
+
+      In all, 7 min of work saves 21 min a day.
+      Based on a sample of 20 orders, and 20 orders a day.
+      Throw away any older list.
+
+      """
+    expect run_command(first_night)
+      == CommandResult { stdout, stderr: "shelf-moves: learned 20 orders and confirmed 0 moves\n" }
+    expect homes_are("ABCD")
+
+    again = run_command(first_night)
+    expect again.stdout == stdout and again.stderr.contains("skipped 20 order lines")
+
+    for confirmed in ["1 move", "0 moves"] {
+      next = run_command("night --made made.txt --date 1999-03-02")
+      expect next.stderr == "shelf-moves: learned 0 orders and confirmed {confirmed}\n"
+      expect next.stdout.contains("No move was found") and homes_are("DBCA")
+    }
+  })
+}
+
+test "the period and the length of the list can be chosen" with scenarios {
+  after_setup(() => {
+    write_orders_for("jam", "1999-03-01")
+    expect run_command("{first_night} jam.csv").stdout.count("#") == 2
+    expect run_command("night --moves 1 --format plain").stdout.count("#") == 1
+
+    // Four weeks without orders bring the daily average down to a few.
+    write_file("late.csv", "date,order,item\n1999-03-29,1,gift\n1999-03-29,1,tea\n")
+    late = run_command("night late.csv --payback-days 1")
+    expect late.stdout.contains("No move was found that repays its labor within 1 day.")
+    expect late.stderr.contains("skipped 1 unknown item, such as gift")
+  })
+}
+
+fn set_half_life(days: Int) {
+  write_site(settings: "\"sample_size\": 20, \"half_life_days\": {days}")
+  expect run_command(setup).exit_code == 0
+}
+
+test "after setup shortens the half-life, the list follows what sells now" with scenarios {
+  before_setup(() => {
+    set_half_life(3650)
+    expect run_command(first_night).stdout.contains("Take tea from D to A")
+
+    set_half_life(1)
+    write_orders_for("jam", "1999-03-29")
+    listed = run_command("night jam.csv --format plain").stdout
+    expect listed.contains("Take jam from C to A") and not listed.contains("tea")
+  })
+}
+
+test "a night with any bad input saves nothing" with scenarios {
+  after_setup(() => {
+    _ = run_command(first_night)
+    saved = scenarios.read_file_bytes("warehouse.data")
+    write_orders_for("jam", "1999-03-02")
+    write_file("typo.txt", "1 2")
+    expect run_command("night jam.csv --made typo.txt")
+      == refused(1, "move 2 can't be confirmed: it was never listed")
+    expect run_command("night jam.csv --made made.txt --date 1999-03-01")
+      == refused(1, "jam.csv: line 2: 1999-03-02 is after tonight, 1999-03-01")
+    expect run_command("night jam.csv --date 9999-01-01")
+      == refused(1, "9999-01-01 is after today, {time.date(Clock.now())}")
+    expect run_command("night jam.csv --made absent")
+      == refused(2, "absent: no such file or folder")
+    expect scenarios.read_file_bytes("warehouse.data") == saved
+  })
+}
+
+test "a second file of made moves is refused, so that the first isn't lost" with scenarios {
+  after_setup(() => {
+    _ = run_command(first_night)
+    write_file("late_shift.txt", "")
+    expect run_command("night --made made.txt --made late_shift.txt")
+      == refused(2, "--made was given twice (see --help)")
+    expect homes_are("ABCD")
+  })
+}
