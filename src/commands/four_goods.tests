@@ -58,3 +58,6 @@ pub fn layout_with(homes: Str) -> Text {
 pub fn homes_are(homes: Str) -> Bool {
   run_command("layout") == CommandResult { stdout: layout_with(homes) }
 }
+
+// The data file after `first_night`, from before a proposal had its list's date.
+pub const undated_list: [u8] = embed "undated_list.data"
