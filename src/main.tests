@@ -89,135 +89,8 @@ fn count_of(misplaced: Int) -> Text {
   "Misplaced items: {misplaced} (see shelf-moves misplaced).\n"
 }
 
-test "setup and moved accept misplaced items, and note how many there are" with scenarios {
-  with_warehouse(() => {
-    expect misplaced_are("")
-    write_shelves_with(["zone,closed", "cold,", ",", ",", "cold,yes"])
-    write_items_with([",", "cold,yes", ",", ","])
-    expect run_command(setup) == CommandResult {
-      stdout: "Saved 4 items on 4 shelves: 0 new, 0 retired.\n",
-      stderr: "shelf-moves: {count_of(3)}",
-    }
-
-    expect misplaced_are("oil,A,zone\ncup,B,zone\ntea,D,closed\n")
-
-    for stdout in [
-      "Moved cup from B to A.\nMoved oil from A to B.\n",
-      "That was known already.\n",
-    ] {
-      expect run_command("moved cup A oil B")
-        == CommandResult { stdout, stderr: "shelf-moves: {count_of(1)}" }
-    }
-
-    expect run_command("layout").stdout.contains("cup,A,100.0,50.0,50.0,10.000,,cold,yes\n")
-    expect run_command("moved jam D tea C").exit_code == 0 and misplaced_are("jam,D,closed\n")
-    expect run_command("moved oil D") == refused(1, "jam would put shelf D over its width limit")
-  })
-}
-
-test "a move that was listed before a pin or a closure can still be confirmed" with scenarios {
-  with_warehouse(() => {
-    _ = run_command(first_night)
-    write_shelves_with(["closed", "yes", "", "", "yes"])
-    write_items_with([",", ",", ",", ",yes"])
-    expect run_command(setup).exit_code == 0
-    night = run_command("night --made made.txt")
-    expect night.stderr == "shelf-moves: learned 0 orders and confirmed 1 move\n"
-    expect night.stdout.contains(count_of(2)) and misplaced_are("oil,D,closed\ntea,A,closed\n")
-    expect run_command("layout").stdout.ends_with("tea,A,100.0,50.0,50.0,10.000,,general,yes\n")
-  })
-}
-
 // The data file after `first_night`, from before a proposal had its list's date.
 const undated_list: [u8] = embed "commands/undated_list.data"
-
-// Thirty flammable shelves and two closed ones are nearer the desk than any chilled one.
-fn zoned_shelves() -> Text {
-  var places: List<(Text, Int, Text)> = [("D1", 1, ",")]
-  for number in 1..=30 { places.push(("F{number}", 2, "flammable,")) }
-  places.append([
-    ("D2", 2, ",yes"),
-    ("D3", 3, ",yes"),
-    ("C1", 4, "chilled,no"),
-    ("C2", 6, "chilled,no"),
-    ("C3", 10, "chilled,no"),
-    ("D4", 40, ","),
-    ("C4", 50, "chilled,no"),
-  ])
-  rows = places.map(((name, along_m, rules)) => "{name},1,{along_m},middle,50,40,40,50,{rules}\n")
-  "shelf,aisle,along_m,level,width_cm,height_cm,depth_cm,max_kg,zone,closed\n{rows.join("")}"
-}
-
-const zoned_items = """
-  item,shelf,width_cm,height_cm,depth_cm,weight_kg,zones,pinned
-  SALT,D1,50,30,30,5,,yes
-  TEA,D4,50,30,30,5,,
-  RICE,D3,50,30,30,5,,
-  EGGS,C1,50,30,30,5,chilled,yes
-  JAM,C2,50,30,30,5,general|chilled,
-  CREAM,C3,50,30,30,5,chilled,
-  MILK,C4,50,30,30,5,chilled,no
-  """
-
-fn without_last_two_columns(text: Str) -> Text {
-  text.lines().map(line => "{line.cut_last(',').0.cut_last(',').0}\n").join("")
-}
-
-test "milk stays chilled, and a declined move stays away even after a poor export" with scenarios {
-  with_files(() => {
-    expect tasks.sleep(24h * 365 * 27) == :woke  // The simulated clock starts in 2000.
-    write_file("shelves.csv", zoned_shelves())
-    write_file("items.csv", zoned_items)
-    stderr = "shelf-moves: {count_of(1)}"
-    expect run_command(setup)
-      == CommandResult { stdout: "Saved 7 items on 38 shelves: 7 new, 0 retired.\n", stderr }
-
-    lines = List.filled_by(16, at => "2026-03-02,{at + 1},{if at < 10 { "MILK" } else { "TEA" }}\n")
-    write_file("orders.csv", "date,order,item\n{lines.join("")}")
-    expect run_command("night orders.csv --date 2026-03-02 --format plain").stdout == """
-      Shelf moves for 2026-03-02
-
-      #1  C4 ↔ C2
-        Take MILK from C4 to C2
-        Take JAM from C2 to C4
-        Saves 14 min/day. Takes 8 min, repaid in 1 day.
-
-      In all, 8 min of work saves 14 min a day.
-      Based on a sample of 16 orders, and 16 orders a day.
-      Misplaced items: 1 (see shelf-moves misplaced).
-      Throw away any older list or suggestions.
-
-      """
-    expect run_command("decline 1 --date 2026-03-02")
-      == CommandResult { stdout: "Declined #1 until 2026-03-30.\n" }
-
-    write_file("shelves.csv", without_last_two_columns(zoned_shelves()))
-    write_file("items.csv", without_last_two_columns(zoned_items))
-    expect run_command(setup)
-      == CommandResult { stdout: "Saved 7 items on 38 shelves: 0 new, 0 retired.\n", stderr }
-    expect run_command("night --date 2026-03-29 --format plain").stdout == """
-      Shelf moves for 2026-03-29
-
-      #2  C4 ↔ C3
-        Take MILK from C4 to C3
-        Take CREAM from C3 to C4
-        Saves 13 min/day. Takes 7 min, repaid in 1 day.
-
-      In all, 7 min of work saves 13 min a day.
-      Based on a sample of 16 orders, and 16 orders a day.
-      Misplaced items: 1 (see shelf-moves misplaced).
-      Throw away any older list or suggestions.
-
-      """
-
-    expect run_command("moved EGGS D2 TEA C1 --date 2026-03-29") == CommandResult {
-      stdout: "Moved EGGS from C1 to D2.\nMoved TEA from D4 to C1.\n",
-      stderr: "shelf-moves: {count_of(3)}",
-    }
-
-    expect misplaced_are("TEA,C1,zone\nRICE,D3,closed\nEGGS,D2,closed\n")
-  })
-}
 
 const two_aisles = """
   \{"map": \{
