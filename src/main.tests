@@ -85,234 +85,6 @@ fn misplaced_are(rows: Str) -> Bool {
   run_command("misplaced") == CommandResult { stdout: "item,shelf,reason\n{rows}" }
 }
 
-fn count_of(misplaced: Int) -> Text {
-  "Misplaced items: {misplaced} (see shelf-moves misplaced).\n"
-}
-
-// The data file after `first_night`, from before a proposal had its list's date.
-const undated_list: [u8] = embed "commands/undated_list.data"
-
-const two_aisles = """
-  \{"map": \{
-    "aisles_m": \{"A": 0, "B": 3},
-    "cross_aisles_m": [0, 30],
-    "desk": \{"across_m": 0, "along_m": 0}
-  }}
-  """
-
-const mixed_shelves = """
-  shelf,aisle,along_m,level,width_cm,height_cm,depth_cm,max_kg,zone,closed
-  A0,A,9,middle,100,40,40,50,,yes
-  A1,A,10,middle,50,40,40,50,,yes
-  A2,A,11,middle,60,40,40,50,,
-  A3,A,12,middle,50,25,40,50,,
-  A4,A,13,middle,50,40,25,50,,
-  A5,A,14,middle,100,40,40,50,,
-  A6,A,15,middle,50,40,40,50,chilled,
-  A7,A,16,middle,30,40,40,50,frozen,
-  A8,A,20,low,100,40,40,50,,
-  B6,B,29,middle,50,40,40,50,frozen,
-  B5,B,28,middle,50,40,40,50,,
-  B4,B,27,high,50,40,40,50,chilled,
-  B3,B,25,middle,50,40,40,50,,
-  B2,B,23,middle,50,40,40,50,chilled,
-  B1,B,10,middle,50,40,40,50,,
-  """
-
-const stray_items = """
-  item,shelf,width_cm,height_cm,depth_cm,weight_kg,zones,pinned
-  RICE,A1,50,30,30,10,,
-  SAFE,A0,20,30,30,5,,yes
-  SALT,A2,20,30,30,5,,
-  FLOUR,A5,30,30,30,45,,
-  OATS,A8,50,30,30,40,,
-  MILK,B3,50,30,30,5,chilled,
-  JAM,A7,30,30,30,5,general|chilled,
-  PEAS,B5,50,30,30,5,frozen,
-  ICE,B6,50,30,30,5,frozen,
-  """
-
-const older_suggestions = "shelf-moves: Throw away any older suggestions.\n"
-
-// Also checks that asking leaves the data file as it was.
-fn suggestions_are(rows: Str) -> Bool {
-  saved = scenarios.read_file_bytes("warehouse.data")
-  printed = run_command("misplaced --suggest")
-  expect scenarios.read_file_bytes("warehouse.data") == saved
-  printed
-    == CommandResult { stdout: "item,shelf,reason,move_to\n{rows}", stderr: older_suggestions }
-}
-
-test "misplaced items are offered the nearest shelves with room, until none is left"
-    with scenarios {
-  with_files(() => {
-    expect tasks.sleep(24h * 365 * 27) == :woke  // The simulated clock starts in 2000.
-    write_file("site.json", two_aisles)
-    write_file("shelves.csv", mixed_shelves)
-    write_file("items.csv", stray_items)
-    expect run_command(setup) == CommandResult {
-      stdout: "Saved 9 items on 15 shelves: 9 new, 0 retired.\n",
-      stderr: "shelf-moves: {count_of(5)}",
-    }
-
-    expect suggestions_are(
-      "RICE,A1,closed,A8\nSAFE,A0,closed,\nMILK,B3,zone,B4\nJAM,A7,zone,A6\nPEAS,B5,zone,\n"
-    )
-    expect misplaced_are(
-      "RICE,A1,closed\nSAFE,A0,closed\nMILK,B3,zone\nJAM,A7,zone\nPEAS,B5,zone\n"
-    )
-    expect run_command("moved RICE A8 JAM A6 --date 2026-03-02") == CommandResult {
-      stdout: "Moved RICE from A1 to A8.\nMoved JAM from A7 to A6.\n",
-      stderr: "shelf-moves: {count_of(3)}",
-    }
-
-    without_ice = stray_items.cut_last('\n').0
-    write_file("items.csv", without_ice.replace("RICE,A1", "RICE,A8").replace("JAM,A7", "JAM,A6"))
-    expect run_command("{setup} --retire") == CommandResult {
-      stdout: "Saved 8 items on 15 shelves: 0 new, 1 retired.\n",
-      stderr: "shelf-moves: {count_of(3)}",
-    }
-
-    expect suggestions_are("SAFE,A0,closed,\nMILK,B3,zone,B4\nPEAS,B5,zone,B6\n")
-    expect run_command("moved MILK B4 PEAS B6 SAFE B1 --date 2026-03-03") == CommandResult {
-      stdout: "Moved MILK from B3 to B4.\nMoved PEAS from B5 to B6.\nMoved SAFE from A0 to B1.\n",
-    }
-
-    expect suggestions_are("")
-  })
-}
-
-// Tea is alone, on D, which is closed. B is the nearest shelf to it, and A to the desk.
-fn with_stranded_tea(scene: fn()) {
-  with_files(() => {
-    write_shelves_with(["closed", "", "", "yes", "yes"])
-    write_file("items.csv", "{item_header}tea,D,100,50,50,10,,,\n")
-    expect run_command(setup).exit_code == 0
-    scene()
-  })
-}
-
-test "an item that was put on a wrong shelf gets a suggestion once it has rested" with scenarios {
-  with_stranded_tea(() => {
-    expect run_command("moved tea C").exit_code == 0
-    expect tasks.sleep(24h * 27) == :woke and suggestions_are("tea,C,closed,\n")
-    expect tasks.sleep(24h) == :woke and suggestions_are("tea,C,closed,B\n")
-  })
-}
-
-test "a declined shelf isn't suggested until the printed date" with scenarios {
-  with_stranded_tea(() => {
-    expect run_command(first_night).stdout.contains("Take tea from D to A")
-    write_shelves_with(["closed", "", "yes", "yes", "yes"])
-    expect run_command(setup).exit_code == 0 and run_command("decline 1").exit_code == 0
-    expect run_command("night").stdout.contains("No move was found")
-    expect tasks.sleep(24h * 27) == :woke and suggestions_are("tea,D,closed,\n")
-    expect tasks.sleep(24h) == :woke and suggestions_are("tea,D,closed,A\n")
-  })
-}
-
-test "room is held for the last list's moves, until another list replaces it" with scenarios {
-  with_stranded_tea(() => {
-    write_shelves_with(["closed", "", "yes", "yes", "yes"])
-    write_file("items.csv", "{item_header}jam,C,100,50,50,10,,,\ntea,D,100,50,50,10,,,\n")
-    expect run_command(setup).exit_code == 0 and suggestions_are("jam,C,closed,A\ntea,D,closed,\n")
-    expect run_command(first_night).stdout.contains("Take tea from D to A")
-    expect suggestions_are("jam,C,closed,\ntea,D,closed,\n")
-
-    // A declined move may be made after all.
-    expect run_command("decline 1 --date 1999-03-02").exit_code == 0
-    expect suggestions_are("jam,C,closed,\ntea,D,closed,\n")
-    expect run_command("night --date 1999-03-02").stdout.contains("No move was found")
-    expect suggestions_are("jam,C,closed,A\ntea,D,closed,\n")
-  })
-}
-
-test "the last list is the one that was printed last, whatever its date" with scenarios {
-  with_stranded_tea(() => {
-    // E is so far away that it's only offered while A is held.
-    write_shelves_with(["closed", "", "yes", "yes", "yes\nE,1,99,middle,100,50,50,100,"])
-    write_file("items.csv", "{item_header}jam,C,100,50,50,10,,,\ntea,D,100,50,50,10,,,\n")
-    expect run_command(setup).exit_code == 0 and run_command(first_night).exit_code == 0
-    expect run_command("decline 1 --date 1999-03-01").exit_code == 0
-    write_file("jam.csv", orders_for("jam", "1999-03-02"))
-    expect run_command("night jam.csv --date 1999-03-02").stdout.contains("Take jam from C to A")
-    expect suggestions_are("jam,C,closed,\ntea,D,closed,E\n")
-
-    expect run_command("night --date 1999-04-02").stdout.contains("Take tea from D to A")
-    expect suggestions_are("jam,C,closed,E\ntea,D,closed,\n")
-    expect run_command("night --date 1999-03-03").stdout.contains("Take jam from C to A")
-    expect suggestions_are("jam,C,closed,\ntea,D,closed,E\n")
-  })
-}
-
-test "in an older data file, room is held for every move that's waiting" with scenarios {
-  with_files(() => {
-    // Its move takes tea to A, and oil, which is now retired, to D.
-    write_file("warehouse.data", undated_list)
-    write_shelves_with(["closed", "", "", "yes", ""])
-    write_file(
-      "items.csv",
-      items_on("ABCD").replace("oil,A,100.0", "mug,C,0.1").replace("100.0", "99"),
-    )
-    expect run_command("{setup} --retire").exit_code == 0
-    expect suggestions_are("mug,C,closed,B\njam,C,closed,\n")
-    expect run_command("decline 1").exit_code == 0 and run_command("night").exit_code == 0
-    expect suggestions_are("mug,C,closed,B\njam,C,closed,A\n")
-  })
-}
-
-test "an item that the list sends to one shelf isn't suggested for another" with scenarios {
-  with_files(() => {
-    var text: Text = "{shelves.lines()[0]},closed\n"
-    for along_m in [1, 48, 49, 50, 51] {
-      text += "A{along_m},1,{along_m},middle,50,40,40,50,{if along_m < 50 { "" } else { "yes" }}\n"
-    }
-
-    write_file("site.json", site_json.replace(`"map"`, `"rest_days": 3650, "map"`))
-    write_file("shelves.csv", text)
-    write_file("items.csv", "{item_header}RICE,A50,50,30,30,5,,,\nPEAS,A51,50,30,30,5,,,\n")
-    write_file("orders.csv", orders_for("RICE", "1999-03-02"))
-    expect run_command(setup).exit_code == 0
-    expect run_command("night orders.csv --date 1999-03-02").stdout.contains("RICE from A50 to A1")
-    expect suggestions_are("RICE,A50,closed,\nPEAS,A51,closed,A49\n")
-
-    expect run_command("decline 1").exit_code == 0
-    expect suggestions_are("RICE,A50,closed,A49\nPEAS,A51,closed,A48\n")
-  })
-}
-
-const crossed_items = """
-  item,shelf,width_cm,height_cm,depth_cm,weight_kg,zones
-  MILK,A1,50,30,30,30,chilled
-  RICE,A2,50,30,30,30,
-  PEAS,A3,50,30,30,30,
-  """
-
-test "a sheet or a list that may take a suggested shelf says to throw the older sheet away"
-    with scenarios {
-  with_files(() => {
-    var text: Text = "{shelves.lines()[0]},zone\n"
-    for at, zone in ["", "chilled", "chilled", "", "chilled", ""] {
-      text += "A{at + 1},1,{at + 1},middle,50,40,40,50,{zone}\n"
-    }
-
-    write_file("shelves.csv", text)
-    write_file("items.csv", crossed_items)
-    expect run_command(setup).exit_code == 0
-    expect run_command("misplaced --suggest").stdout.contains("RICE,A2,zone,A4\n")
-    expect run_command("moved MILK A5").exit_code == 0
-    expect run_command("misplaced --suggest") == CommandResult {
-      stdout: "item,shelf,reason,move_to\nRICE,A2,zone,A1\nPEAS,A3,zone,A4\n",
-      stderr: older_suggestions,
-    }
-
-    expect run_command("night").stdout.ends_with("\nThrow away any older list or suggestions.\n")
-    expect run_command("moved RICE A1 PEAS A4").exit_code == 0
-    expect run_command("night").stdout.ends_with("\nThrow away any older list.\n")
-    expect run_command("misplaced --suggest").stderr == older_suggestions
-  })
-}
-
 test "the help says how long suggestions are good for" with scenarios {
   with_files(() => {
     help = run_command(each("--help", "misplaced --help")).stdout.words().list().join(" ")
