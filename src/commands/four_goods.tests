@@ -61,3 +61,5 @@ pub fn homes_are(homes: Str) -> Bool {
 
 // The data file after `first_night`, from before a proposal had its list's date.
 pub const undated_list: [u8] = embed "undated_list.data"
+
+pub type Good = oil | cup | jam | tea
