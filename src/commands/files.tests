@@ -31,6 +31,11 @@ pub fn write_items(sizes: Sizes, items: Str) {
   write_file("items.csv", with_columns(items, columns, _ => sizes.item.map(number => "{number}")))
 }
 
+// Returns a run of similar rows for a table, which are numbered from 1.
+pub fn numbered_rows(count: Size, row: fn(Int) -> Text) -> Text {
+  List.filled_by(count, at => row(at + 1)).join("\n")
+}
+
 // Adds those of the columns that the table lacks. Rows are counted from 1.
 fn with_columns(given: Str, columns: Str, cells_of: fn(Int) -> List<Text>) -> Text {
   names = columns.split(',').list()

@@ -1,8 +1,10 @@
 // What a night learns and lists, and what it refuses.
 import time
 import server/scenarios { CommandResult, run_command, write_file }
-import ../main { refused, setup }
-import ./files { write_orders_for, write_site }
+import ../main { on_a_new_machine, refused, setup }
+import ./files {
+  numbered_rows, write_items, write_orders, write_orders_for, write_shelves, write_site,
+}
 import ./four_goods { after_setup, before_setup, first_night, homes_are }
 
 test "a night lists a move, which changes the layout only once it's confirmed" with scenarios {
@@ -63,6 +65,33 @@ test "after setup shortens the half-life, the list follows what sells now" with 
     write_orders_for("jam", "1999-03-29")
     listed = run_command("night jam.csv --format plain").stdout
     expect listed.contains("Take jam from C to A") and not listed.contains("tea")
+  })
+}
+
+test "a stray part is brought to the rest of its kit, on the first night and on later ones"
+    with scenarios {
+  size = each(25, 26, 31, 61, 200)
+  kit: List<Text> = ["BOLT"] + List.filled_by(size - 1, at => "P{at + 1}")
+  on_a_new_machine(() => {
+    // Bolt is in aisle A. The other parts fill aisle B, but for its last shelf.
+    write_site(aisles_m: `"A": 0, "B": 20`)
+    write_shelves(:small, """
+      shelf, aisle, along_m
+      A1,    A,     30
+      {numbered_rows(size, number => "B{number}, B, {number}")}
+      """)
+    write_items(:small, """
+      item, shelf
+      BOLT, A1
+      {numbered_rows(size - 1, number => "P{number}, B{number}")}
+      """)
+    expect run_command(setup).exit_code == 0
+    for date in ["1999-03-01", "1999-03-02", "1999-03-03"] {
+      write_orders("orders.csv", date, List.filled(10, kit))
+      listed = run_command("night orders.csv --date {date} --format plain").stdout
+      expect listed.contains("#1  A1 → B{size}\n  Take BOLT from A1 to B{size}\n  Saves 9 min/day.")
+      expect listed.count("#") == 1
+    }
   })
 }
 

@@ -1,7 +1,7 @@
 // Zones, pins and closed shelves, and the items that they leave misplaced.
 import server/scenarios { CommandResult, run_command }
 import ../main { refused, setup, wait_days }
-import ./files { write_items, write_orders, write_shelves }
+import ./files { numbered_rows, write_items, write_orders, write_shelves }
 import ./four_goods { after_setup, before_setup, first_night }
 import ./printed { misplaced_are, misplaced_count }
 
@@ -73,7 +73,7 @@ test "a move that was listed before a pin or a closure can still be confirmed" w
 const zoned_shelves: Text = """
   shelf, along_m, zone,    closed
   D1,    1,       ,
-  {List.filled_by(30, at => "F{at + 1}, 2, flammable,").join("\n")}
+  {numbered_rows(30, number => "F{number}, 2, flammable,")}
   D2,    2,       ,        yes
   D3,    3,       ,        yes
   C1,    4,       chilled, no
