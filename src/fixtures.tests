@@ -38,6 +38,16 @@ pub fn one_aisle(take items: List<(Name, Item)>) -> Layout {
   Layout.new(shelves, Map.of_pairs(items))
 }
 
+// Each shelf of `one_aisle` is filled by one item.
+pub fn full_aisle() -> Layout {
+  one_aisle([
+    ("oil", item_on("A")),
+    ("cup", item_on("B")),
+    ("jam", item_on("C")),
+    ("tea", item_on("D")),
+  ])
+}
+
 pub fn swap_of(first: Name, from: Name, second: Name, to: Name) -> List<Step> {
   [Step { item: first, from, to }, Step { item: second, from: to, to: from }]
 }

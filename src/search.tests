@@ -1,5 +1,7 @@
 import random
-import ./fixtures { basis_of, every_move, item_on, one_aisle, random_basis, shelf_at, swap_of }
+import ./fixtures {
+  basis_of, every_move, full_aisle, item_on, one_aisle, random_basis, shelf_at, swap_of,
+}
 import ./layout { Layout }
 import ./units { Meters }
 
@@ -8,15 +10,6 @@ fn search(basis: Basis) -> List<List<Step>> {
   memory.pass_days(1, 28)
   memory.add(basis.sample)
   candidates(basis, memory)
-}
-
-fn full_aisle() -> Layout {
-  one_aisle([
-    ("oil", item_on("A")),
-    ("cup", item_on("B")),
-    ("jam", item_on("C")),
-    ("tea", item_on("D")),
-  ])
 }
 
 test "a popular item swaps with one near the desk that nobody wants" {

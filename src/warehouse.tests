@@ -1,14 +1,6 @@
-import ./fixtures { day, item_on, one_aisle, plain_site, swap_of }
+import ./fixtures { day, full_aisle, item_on, one_aisle, plain_site, swap_of }
 
-fn full_aisle() -> Warehouse {
-  items: List<(Name, Item)> = [
-    ("oil", item_on("A")),
-    ("cup", item_on("B")),
-    ("jam", item_on("C")),
-    ("tea", item_on("D")),
-  ]
-  Warehouse.new(plain_site(), one_aisle(items))
-}
+fn new_house() -> Warehouse { Warehouse.new(plain_site(), full_aisle()) }
 
 // Sells 20 of an item, and returns that night's list.
 fn Warehouse.night(edit self, number: Int, item: Name, count: Size = 20) -> Plan {
@@ -20,10 +12,10 @@ fn Warehouse.night(edit self, number: Int, item: Name, count: Size = 20) -> Plan
 fn Warehouse.home_of(self, item: Name) -> Name { @layout.items[item].home }
 
 test "a move is listed under one number until it's confirmed, and then made once" {
-  var house = full_aisle()
+  var house = new_house()
   plan = house.night(0, "tea")
   expect plan.numbers == [1] and plan.choices[0].steps == swap_of("tea", "D", "oil", "A")
-  expect house.night(1, "tea").numbers == [1] and house.layout == full_aisle().layout
+  expect house.night(1, "tea").numbers == [1] and house.layout == full_aisle()
 
   expect house.confirm(1, day(2))
   expect not house.confirm(1, day(3))
@@ -33,7 +25,7 @@ test "a move is listed under one number until it's confirmed, and then made once
 }
 
 test "both items of a swap rest from the day that it's confirmed" {
-  var house = full_aisle()
+  var house = new_house()
   _ = house.night(0, "tea")
   _ = house.confirm(1, day(1))
   expect house.night(28, "oil", 500).numbers.is_empty()
@@ -41,13 +33,13 @@ test "both items of a swap rest from the day that it's confirmed" {
 }
 
 test "a number that was never listed is refused" {
-  var house = full_aisle()
+  var house = new_house()
   _ = house.night(0, "tea")
   expect house.confirm(each(Int.min_value(), 0, 2), day(1)) fails UnknownMove {}
 }
 
 test "an old move can't be confirmed once its items have gone elsewhere" {
-  var house = full_aisle()
+  var house = new_house()
   _ = house.night(0, "tea")
   _ = house.record_moves(Map.of_pairs([("tea", "B"), ("cup", "D")]), day(1))
   expect house.confirm(1, day(2)) fails Misfit.elsewhere(
@@ -57,7 +49,7 @@ test "an old move can't be confirmed once its items have gone elsewhere" {
 }
 
 test "a move that's reported both by hand and by number is made once" {
-  var house = full_aisle()
+  var house = new_house()
   _ = house.night(0, "tea")
   homes: Map<Name, Name> = Map.of_pairs([("tea", "A"), ("oil", "D")])
   expect house.record_moves(homes, day(1)).size == 2
@@ -66,7 +58,7 @@ test "a move that's reported both by hand and by number is made once" {
 }
 
 test "a report is accepted just when it leaves every shelf within its limits" {
-  var house = full_aisle(), homes = Map<Name, Name>()
+  var house = new_house(), homes = Map<Name, Name>()
   for item in house.layout.items.keys() { homes[item] = house.layout.shelves.key_at(each(0..4)) }
 
   // Each item fills a shelf.
@@ -79,7 +71,7 @@ test "a report is accepted just when it leaves every shelf within its limits" {
 }
 
 test "restocking adds, resizes and retires items, but moves none" {
-  var house = full_aisle()
+  var house = new_house()
   _ = house.night(0, "tea")
   listed: Map<Name, Item> = Map.of_pairs([("tea", item_on("B", 50)), ("soap", item_on("A"))])
   house.restock(plain_site(), house.layout.shelves, listed)
@@ -88,7 +80,7 @@ test "restocking adds, resizes and retires items, but moves none" {
 }
 
 test "an item can move again on the day of its last move, but not before it" {
-  var house = full_aisle()
+  var house = new_house()
   _ = house.night(0, "tea")
   _ = house.record_moves(Map.of_pairs([("oil", "B"), ("cup", "A")]), day(5))
   back: Map<Name, Name> = Map.of_pairs([("oil", "A"), ("cup", "B")])
@@ -99,7 +91,7 @@ test "an item can move again on the day of its last move, but not before it" {
 }
 
 test "a move can be confirmed on the day of its latest list, but not before it" {
-  var house = full_aisle()
+  var house = new_house()
   _ = house.night(0, "tea")
   for number in [9, 4] { expect house.propose(day(number), 30, 10).numbers == [1] }
   expect house.confirm(1, day(each(-9999, 0, 8))) fails TooEarly.listed(day(9))
@@ -110,7 +102,7 @@ test "a move can be confirmed on the day of its latest list, but not before it" 
 }
 
 test "a move that was reported by hand and then undone isn't made again by its number" {
-  var house = full_aisle()
+  var house = new_house()
   _ = house.night(0, "tea")
   _ = house.record_moves(Map.of_pairs([("tea", "A"), ("oil", "D")]), day(1))
   _ = house.record_moves(Map.of_pairs([("tea", "D"), ("oil", "A")]), day(1))
@@ -127,15 +119,15 @@ fn Warehouse.set_rest(edit self, rest_days: Days) {
 }
 
 test "a declined move gives way to the next best, and returns on its date under its old number" {
-  var house = full_aisle()
+  var house = new_house()
   _ = house.night(0, "tea")
-  expect house.decline(1, day(2)) == day(30) and house.layout == full_aisle().layout
+  expect house.decline(1, day(2)) == day(30) and house.layout == full_aisle()
   expect house.propose(day(30), 30, 10).numbers == [1]
   expect house.listed_on(each(-5, 2, 29)) == [swap_of("tea", "D", "cup", "B")]
 }
 
 test "a declined item isn't sent to that shelf with another partner" {
-  var house = full_aisle()
+  var house = new_house()
   _ = house.night(0, "tea")
   _ = house.decline(1, day(0))
   _ = house.record_moves(Map.of_pairs([("oil", "B"), ("cup", "A")]), day(-99))
@@ -146,7 +138,7 @@ test "a declined item isn't sent to that shelf with another partner" {
 }
 
 test "declining again keeps the later date, whatever setup does to the rest" {
-  var house = full_aisle()
+  var house = new_house()
   _ = house.night(0, "tea")
   expect house.decline(1, day(5)) == day(33) and house.decline(1, day(0)) == day(33)
   expect house.decline(1, day(6)) == day(34)
@@ -157,7 +149,7 @@ test "declining again keeps the later date, whatever setup does to the rest" {
 }
 
 test "a declined move can be made after all, and even then isn't listed before its date" {
-  var house = full_aisle()
+  var house = new_house()
   _ = house.night(0, "tea")
   _ = house.decline(1, day(0))
   expect house.confirm(1, day(1)) and house.home_of("tea") == "A"
@@ -171,7 +163,7 @@ test "a declined move can be made after all, and even then isn't listed before i
 
 // The list swaps tea and oil, and then every shelf is closed but two new ones.
 fn closed_after_a_list() -> Warehouse {
-  var house = full_aisle()
+  var house = new_house()
   expect house.night(0, "tea").choices[0].steps == swap_of("tea", "D", "oil", "A")
   var shelves = copy house.layout.shelves, items = copy house.layout.items
   for _, edit shelf in shelves { shelf.is_closed = true }
@@ -215,7 +207,7 @@ type Gap = Int where 1 <= it <= 30
 test "whatever setup does to the half-life, the sample gives each night its faded share" (
   nights: [(Gap, HalfLife); 4],
 ) {
-  var house = full_aisle(), number = 0, weights = Map<Name, F64>()
+  var house = new_house(), number = 0, weights = Map<Name, F64>()
   for at, (gap, half_life_days) in nights {
     site = Site { ..plain_site(), half_life_days, sample_size: 1000 }
     house.restock(site, house.layout.shelves, house.layout.items)

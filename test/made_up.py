@@ -39,13 +39,6 @@ def write_csv(name, header, rows):
         file.writelines(",".join(map(str, row)) + "\n" for row in rows)
 
 
-def add_columns(name, columns, records):
-    with open(name) as file:
-        header, *rows = file.read().splitlines()
-    rows = [[row, *map(record.get, columns)] for row, record in zip(rows, records, strict=True)]
-    write_csv(name, ",".join([header, *columns]), rows)
-
-
 def listed_moves(sheet):
     """Returns each move's number and its steps, which are (item, from, to)."""
     blocks = re.findall(r"^#(\d+) .*\n((?:  .*\n)+)", sheet, re.M)
@@ -67,6 +60,7 @@ class Warehouse:
     def __init__(self, aisles, bays, **settings):
         self.random = random.Random(1)
         self.cross_aisles = [0, bays + 1]
+        self.has_rules = False
         self.shelves, self.items, self.homes = {}, {}, {}
         for aisle in range(aisles):
             for bay in range(1, bays + 1)[:: -1 if aisle % 2 else 1]:
@@ -75,7 +69,8 @@ class Warehouse:
 
         self.ranked = self.random.sample(list(self.items), len(self.items))
         self.popularity = list(itertools.accumulate(1 / (n + 5) for n in range(len(self.ranked))))
-        self.write_files(aisles, settings)
+        self.write_site(aisles, settings)
+        self.write_stock()
 
     def add_shelf(self, name, aisle, along, level, height, max_kg):
         self.shelves[name] = dict(
@@ -84,7 +79,9 @@ class Warehouse:
         for _ in range(self.random.choice([1, 2, 2, 2])):
             item = f"item{len(self.items)}"
             draw = self.random.randint
-            self.items[item] = dict(width=draw(30, 50), height=draw(10, height), kg=draw(1, max_kg // 2))
+            self.items[item] = dict(
+                first_home=name, width=draw(30, 50), height=draw(10, height), kg=draw(1, max_kg // 2)
+            )
             self.homes[item] = name
 
     def add_rules(self, chilled_aisles):
@@ -96,24 +93,21 @@ class Warehouse:
             here = self.shelves[self.homes[name]]["zone"]
             item["zones"] = self.random.choices([here, "chilled|general", "chilled"], [90, 8, 2])[0]
             item["pinned"] = "yes" if self.random.random() < 0.1 else "no"
-        add_columns("shelves.csv", ["zone", "closed"], self.shelves.values())
-        add_columns("items.csv", ["zones", "pinned"], self.items.values())
+        self.has_rules = True
+        self.write_stock()
 
     def close_aisle(self, aisle):
         for shelf in self.shelves.values():
             if shelf["aisle"] == aisle:
                 shelf["closed"] = "yes"
-        with open("shelves.csv") as file:
-            header, *rows = file.read().splitlines()
-        rows = [[row.rpartition(",")[0], shelf["closed"]] for row, shelf in zip(rows, self.shelves.values())]
-        write_csv("shelves.csv", header, rows)
+        self.write_stock()
 
     def objection(self, item, shelf):
         if self.shelves[shelf]["closed"] == "yes":
             return "closed"
         return None if self.shelves[shelf]["zone"] in self.items[item]["zones"].split("|") else "zone"
 
-    def write_files(self, aisles, settings):
+    def write_site(self, aisles, settings):
         aisle_map = {
             "aisles_m": {aisle: 3 * aisle for aisle in range(aisles)},
             "cross_aisles_m": self.cross_aisles,
@@ -121,18 +115,27 @@ class Warehouse:
         }
         with open("site.json", "w") as file:
             json.dump({"map": aisle_map, **settings}, file)
+
+    def write_stock(self):
+        """Writes the shelves and the items. Like an old export, it gives each item its first home."""
+        shelf_rules, item_rules = (["zone", "closed"], ["zones", "pinned"]) if self.has_rules else ([], [])
         write_csv(
             "shelves.csv",
-            "shelf,aisle,along_m,level,width_cm,height_cm,depth_cm,max_kg",
+            ",".join(["shelf,aisle,along_m,level,width_cm,height_cm,depth_cm,max_kg", *shelf_rules]),
             [
                 (name, s["aisle"], s["along"], s["level"], SHELF_WIDTH, s["height"], 50, s["max_kg"])
+                + tuple(s[rule] for rule in shelf_rules)
                 for name, s in self.shelves.items()
             ],
         )
         write_csv(
             "items.csv",
-            "item,shelf,width_cm,height_cm,depth_cm,weight_kg",
-            [(name, self.homes[name], i["width"], i["height"], 40, i["kg"]) for name, i in self.items.items()],
+            ",".join(["item,shelf,width_cm,height_cm,depth_cm,weight_kg", *item_rules]),
+            [
+                (name, i["first_home"], i["width"], i["height"], 40, i["kg"])
+                + tuple(i[rule] for rule in item_rules)
+                for name, i in self.items.items()
+            ],
         )
 
     def draw_orders(self, count, most_draws=3):
