@@ -5,6 +5,7 @@ import ./aisles { AisleMap, Spot }
 import ./layout { Dimensions, Item, Layout, Level, Load, Shelf, Step }
 import ./memory { Order, OrdersPerDay }
 import ./payback { Basis }
+import ./restrictions { DeclinedShelves, Restrictions }
 import ./site { Site }
 import ./units { Centimeters, Coordinate, Kilograms, Length, Meters, Name, Weight }
 
@@ -61,7 +62,13 @@ pub fn plain_site() -> Site {
 // The sample is one day's orders, and a move has 10 days to repay its labor.
 pub fn basis_of(take layout: Layout, take sample: List<Order>) -> Basis {
   orders_per_day = OrdersPerDay(sample.size)
-  Basis { site: plain_site(), layout, sample, orders_per_day, today: day(0), payback_days: 10 }
+  restrictions = restrictions_with(Map())
+  Basis { site: plain_site(), layout, sample, orders_per_day, payback_days: 10, restrictions }
+}
+
+// It's day 0, and a rest is the usual 28 days.
+pub fn restrictions_with(take declined: DeclinedShelves) -> Restrictions {
+  Restrictions { today: day(0), rest_days: plain_site().rest_days, declined }
 }
 
 // A random warehouse: three aisles with 18 shelves of mixed limits, up to 24 items, some of them
@@ -116,12 +123,12 @@ pub fn random_zoned_basis(seed: Int) -> Basis {
     item.is_pinned = rng.chance(0.15)
   }
 
-  var declined = Map<Name, Set<Name>>()
+  var declined: DeclinedShelves = Map()
   for name, _ in items {
     declined[name] = Set.of(List.filled_by(4, _ => copy shelves.key_at(rng.below(18))))
   }
 
-  Basis { ..basis, layout: Layout.new(shelves, items), declined }
+  Basis { ..basis, layout: Layout.new(shelves, items), restrictions: restrictions_with(declined) }
 }
 
 // Every swap and every move to another shelf, whether or not it fits.

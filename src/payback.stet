@@ -1,9 +1,9 @@
 // Decides which moves go on the list. The search only suggests them, so it can't break these rules.
-import time { Date }
-import ./layout { Item, Layout, Step, are_apart }
+import ./layout { Layout, Step, are_apart }
 import ./memory { Order, OrdersPerDay }
+import ./restrictions { Restrictions }
 import ./site { Days, Site }
-import ./units { Name, Seconds }
+import ./units { Seconds }
 
 pub type MoveCount = Int where it >= 1
 
@@ -13,19 +13,12 @@ pub data Basis {
   layout: Layout,
   sample: List<Order>,
   orders_per_day: OrdersPerDay,
-  today: Date,
   payback_days: Days,
-  declined: Map<Name, Set<Name>> = Map(),  // The shelves that each item mustn't be sent to tonight.
+  restrictions: Restrictions,
 }
 
 // A swap has two steps, and a move into free room has one.
 pub data Choice { steps: List<Step>, labor: Seconds, saved_on_sample: Seconds }
-
-pub fn Basis.is_resting(self, item: Item) -> Bool { @site.is_resting(item, @today) }
-
-pub fn Basis.is_declined(self, item: Name, shelf: Name) -> Bool {
-  @declined.get(item) is some(shelves) and shelves.has(shelf)
-}
 
 // Says whether a saving on the sample, scaled up to the period's orders, covers this labor.
 pub fn Basis.repays(self, saved: Seconds, labor: Seconds) -> Bool {
@@ -92,16 +85,9 @@ pub fn Basis.choose(self, candidates: [List<Step>], most: MoveCount) -> List<Cho
       and choice.saved_on_sample <= @saving(result[..at], choice.steps)
   }
 
-  // Recently moved items stay put.
+  // No pinned or resting item moves, and none goes to a shelf that doesn't suit it or was declined.
   claim every choice in result {
-    every step in choice.steps { has_rested(self, step) }
-  }
-
-  // No pinned item moves, and none goes to a shelf that doesn't suit it or was declined for it.
-  claim every choice in result {
-    every step in choice.steps {
-      @layout.allows(step) and not @is_declined(step.item, step.to)
-    }
+    every step in choice.steps { @restrictions.allow(@layout, step) }
   }
 
   // Each move fits by itself, and no two touch the same shelf, so staff can skip any of them.
@@ -119,28 +105,14 @@ pub fn Basis.choose(self, candidates: [List<Step>], most: MoveCount) -> List<Cho
   chosen
 }
 
-spec fn has_rested(basis: Basis, step: Step) -> Bool {
-  basis.layout.items.get(step.item) is some(item)
-    and if item.moved_on is some(date) {
-      date.day_number() + basis.site.rest_days <= basis.today.day_number()
-    }
-}
-
 fn Basis.judge(self, earlier: [Choice], steps: [Step]) -> Choice? {
   if earlier.any(choice => shares_a_shelf(choice.steps, steps)) { return none }
-  if steps.any(step => @is_resting(@layout.items[step.item]) or @forbids(step)) { return none }
+  if steps.any(step => @restrictions.forbid(@layout, step)) { return none }
 
   labor = @site.labor(@layout, steps)
   saved_on_sample = min(@saving([], steps), @saving(earlier, steps))
   if not @repays(saved_on_sample, labor) or not @layout.can_make(steps) { return none }
   Choice { steps: copy steps, labor, saved_on_sample }
-}
-
-fn Basis.forbids(self, step: Step) -> Bool {
-  claim result == (not @layout.allows(step) or @is_declined(step.item, step.to))
-
-  item = @layout.items[step.item]
-  item.is_pinned or not @layout.shelves[step.to].suits(item) or @is_declined(step.item, step.to)
 }
 
 fn shares_a_shelf(first: [Step], second: [Step]) -> Bool {

@@ -1,4 +1,5 @@
 import ./fixtures { basis_of, day, item_on, one_aisle, swap_of }
+import ./layout { Item }
 import ./units { Name }
 
 fn carry(item: Name, from: Name, to: Name) -> List<Step> { [Step { item, from, to }] }
@@ -50,9 +51,9 @@ test "a swap is passed over if either item was declined for its new shelf" {
   var basis = basis_of(layout, List.filled(9, ["tea"]))
   steps = swap_of("tea", "C", "jam", "A")
   step = steps[each(0, 1)]
-  basis.declined.get_or_insert(step.item, Set()).add("B")
+  basis.restrictions.declined.get_or_insert(step.item, Set()).add("B")
   expect basis.choose([steps], 10).size == 1
-  basis.declined[step.item].add(step.to)
+  basis.restrictions.declined[step.item].add(step.to)
   expect basis.choose([steps], 10).is_empty()
 }
 

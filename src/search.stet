@@ -5,6 +5,7 @@ import ./aisles { Spot }
 import ./layout { Item, Load, Shelf, Step }
 import ./memory { Memory, Order, Trace }
 import ./payback { Basis }
+import ./restrictions { Permit }
 import ./trial { Stop, Trial, detour_to, route_of }
 import ./units { Name }
 
@@ -27,7 +28,14 @@ type Floor { basis: read Basis, bays: List<Bay> }
 data Bay { name: Name, shelf: Shelf, load: Load = Load {}, movable: List<Good> = [] }
 
 // `picks` and each companion's `orders` are those expected within the payback period.
-data Good { name: Name, item: Item, bay: Size, picks: F64, companions: List<Companion> }
+data Good {
+  name: Name,
+  item: read Item,
+  permit: Permit,
+  bay: Size,
+  picks: F64,
+  companions: List<Companion>,
+}
 
 data Companion { spot: Spot, orders: F64 }
 
@@ -56,7 +64,7 @@ fn Floor.new(basis: Basis, memory: Memory) -> Floor {
   for name, item in layout.items {
     bay = bay_of(basis, item)
     bays[bay].load = bays[bay].load.plus(item)
-    if item.is_pinned or basis.is_resting(item) { continue }
+    permit = basis.restrictions.permit_for(name, item) else continue
 
     trace = memory.traces.get(name) else Trace {}
     companions = trace.companions.first_items(companions_heeded).filter_map(companion => {
@@ -64,7 +72,7 @@ fn Floor.new(basis: Basis, memory: Memory) -> Floor {
       Companion { spot: layout.shelves[other.home].spot, orders: companion.orders * scale }
     })
 
-    bays[bay].movable.push(Good { name, item, bay, picks: trace.picks * scale, companions })
+    bays[bay].movable.push(Good { name, item, permit, bay, picks: trace.picks * scale, companions })
   }
 
   Floor { basis, bays }
@@ -160,7 +168,7 @@ fn Floor.best_places(self, mover: Good, hunch: Hunch) -> List<Place> {
 fn Floor.best_place_in(self, bay: Size, mover: Good, hunch: Hunch, gain: F64) -> Place? {
   home = @bays[mover.bay]
   there = @bays[bay]
-  if not @may_go(mover, there) { return none }
+  if not mover.permit.covers(there.name, there.shelf) { return none }
 
   site = @basis.site
   net_gain = gain - F64(site.carry_time(mover.item, home.shelf, there.shelf))
@@ -172,7 +180,7 @@ fn Floor.best_place_in(self, bay: Size, mover: Good, hunch: Hunch, gain: F64) ->
   for partner, good in there.movable {
     if there.shelf.broken_limit(there.load.minus(good.item), mover.item) is not none { continue }
     if home.shelf.broken_limit(home.load.minus(mover.item), good.item) is not none { continue }
-    if not @may_go(good, home) { continue }
+    if not good.permit.covers(home.name, home.shelf) { continue }
 
     loss = @cost(good, mover.bay, hunch) - @cost(good, bay, hunch)
     promise = net_gain - loss - F64(site.carry_time(good.item, there.shelf, home.shelf))
@@ -182,10 +190,6 @@ fn Floor.best_place_in(self, bay: Size, mover: Good, hunch: Hunch, gain: F64) ->
   }
 
   best
-}
-
-fn Floor.may_go(self, good: Good, bay: Bay) -> Bool {
-  bay.shelf.suits(good.item) and not @basis.is_declined(good.name, bay.name)
 }
 
 // A rough guess at the seconds that an item would cost if it lived in this bay.

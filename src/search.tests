@@ -87,7 +87,9 @@ fn crowded_aisle(obstacle: Obstacle) -> Basis {
   shelves["allowed"] = shelf_at(100, 0, 20)
   shelves["far"] = shelf_at(101, 0, 50)
   items["tea"] = item_on("far")
-  Basis { ..basis_of(Layout.new(shelves, items), List.filled(9, ["tea"])), declined }
+  var basis = basis_of(Layout.new(shelves, items), List.filled(9, ["tea"]))
+  basis.restrictions.declined = declined
+  basis
 }
 
 test "an allowed place is found, however many better ones are forbidden or declined" {
@@ -214,7 +216,7 @@ test "whichever of the chosen moves are made, every shelf keeps its limits" {
   for made in 0..(1 << chosen.size) {
     var layout = copy basis.layout
     for at, choice in reverse chosen {
-      if (made >> at) & 1 == 1 { layout = layout.after(choice.steps, basis.today) }
+      if (made >> at) & 1 == 1 { layout = layout.after(choice.steps, fixtures.day(0)) }
     }
   }
 }

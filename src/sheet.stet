@@ -23,7 +23,7 @@ pub fn Sheet.new(plan: Plan) -> Sheet {
     moves.push(describe_move(plan.basis, plan.numbers[at], choice))
   }
 
-  Sheet { title: "Shelf moves for {plan.basis.today}", moves, closing: closing_lines(plan) }
+  Sheet { title: "Shelf moves for {plan.date}", moves, closing: closing_lines(plan) }
 }
 
 // A move is headed by its own number, and has a line for each step that says what goes where.

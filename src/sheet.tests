@@ -1,4 +1,4 @@
-import ./fixtures { basis_of, item_on, one_aisle, swap_of }
+import ./fixtures { basis_of, day, item_on, one_aisle, swap_of }
 import ./layout { Item }
 
 fn plan_of(moves: [List<Step>]) -> Plan {
@@ -6,7 +6,7 @@ fn plan_of(moves: [List<Step>]) -> Plan {
   layout = one_aisle([("oil", item_on("A")), ("jam", item_on("C")), ("tea", tea)])
   basis = basis_of(layout, [["tea"], ["tea"], ["tea"], ["jam"]])
   choices = basis.choose(moves, 10)
-  Plan { basis, choices, numbers: List.filled_by(choices.size, at => at + 7) }
+  Plan { date: day(0), basis, choices, numbers: List.filled_by(choices.size, at => at + 7) }
 }
 
 test "a sheet says what to carry where, and what that's worth" {

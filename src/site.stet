@@ -1,6 +1,5 @@
 // What the warehouse's manager sets, and how long work takes there.
 import json { Json }
-import time { Date }
 import ./aisles { AisleMap, Spot }
 import ./layout { Item, Layout, Level, Shelf, Step }
 import ./units { Kilograms, Name, Seconds }
@@ -28,11 +27,6 @@ pub type Pace = Decimal(2) where 0 < it <= 100
 pub type Task = Seconds where 0 <= it <= 86_400
 pub type Rate = Decimal(1) where 0 <= it <= 3600
 pub type CartLoad = Kilograms where 1 <= it <= 1_000_000
-
-// A date in the future counts as recent.
-pub fn Site.is_resting(self, item: Item, today: Date) -> Bool {
-  item.moved_on is some(date) and time.days_between(date, today) < @rest_days
-}
 
 pub fn Site.walk_time(self, from: Spot, to: Spot) -> Seconds {
   Seconds.units(@map.distance(from, to).units * @effort.walk_seconds_per_m.units)

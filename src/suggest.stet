@@ -2,8 +2,8 @@
 // list, in any order. So no room is offered twice, and none is counted on before it's been left.
 part proofs/suggest
 
-import time { Date }
 import ./layout { Item, Layout, Load, Misplaced, Shelf, Step }
+import ./restrictions { Restrictions }
 import ./site { Site }
 import ./units { Meters, Name }
 
@@ -13,10 +13,9 @@ pub data Suggestion { misplaced: Misplaced, move_to: Name? }
 pub data Terms {
   site: Site,
   layout: Layout,
-  today: Date,
-  declined: Map<Name, Set<Name>> = Map(),  // The shelves that each item mustn't be sent to today.
-  listed: List<List<Step>> = [],           // The moves that staff may still make from their list.
-  on_the_list: Set<Name> = Set(),          // The items that it still asks them to move.
+  restrictions: Restrictions,
+  listed: List<List<Step>> = [],   // The moves that staff may still make from their list.
+  on_the_list: Set<Name> = Set(),  // The items that it still asks them to move.
 }
 
 // `load` is what's on the shelf now, what's held for the list and what has been suggested so far.
@@ -56,8 +55,7 @@ pub fn Terms.suggestions(self) -> List<Suggestion> {
     invariant every at, row in rows { @is_best(holds, rows[..at], row) }
 
     item = @layout.items[misplaced.item]
-    is_blank = item.is_pinned or @site.is_resting(item, @today) or @on_the_list.has(misplaced.item)
-    move_to = if is_blank { none } else { @nearest(bays, misplaced.item) }
+    move_to = if @on_the_list.has(misplaced.item) { none } else { @nearest(bays, misplaced.item) }
     row = Suggestion { misplaced, move_to }
     prove @is_best(holds, rows, row)
     prove if move_to is some(to) { @could_offer(holds, rows, misplaced.item, to) }
@@ -140,8 +138,9 @@ fn holds_for(layout: Layout, steps: [Step]) -> List<Hold> {
   })
 }
 
-// Returns the nearest bay that can take the item. Stops are in the order of the shelves file.
+// Returns the nearest bay that the item may go to and fits. Stops are in the shelves file's order.
 fn Terms.nearest(self, bays: Map<Name, Bay>, mover: Name) -> Name? {
+  proved require every name, bay in bays { @layout.shelves.get(name) == bay.shelf }
   claim if result is some(to) { bays.get(to) is some(bay) and @accepts(to, bay, mover) }
   claim every name, bay in bays {
     if @accepts(name, bay, mover) {
@@ -151,6 +150,7 @@ fn Terms.nearest(self, bays: Map<Name, Bay>, mover: Name) -> Name? {
   }
 
   item = @layout.items[mover]
+  permit = try @restrictions.permit_for(mover, item)
   home = @layout.shelves[item.home]
   var best: Offer? = none
   for name, bay in bays {
@@ -166,16 +166,13 @@ fn Terms.nearest(self, bays: Map<Name, Bay>, mover: Name) -> Name? {
       }
     }
 
-    if bay.shelf.broken_limit(bay.load, item) is not none or not bay.shelf.suits(item) { continue }
+    if bay.shelf.broken_limit(bay.load, item) is not none { continue }
+    if not permit.covers(name, bay.shelf) { continue }
 
     rank = (@site.map.distance(home.spot, bay.shelf.spot), bay.shelf.stop)
     if best is some(offer) and offer.rank <= rank { continue }
-    if not @is_declined(mover, name) { best = Offer { to: name, rank } }
+    best = Offer { to: name, rank }
   }
 
   best?.to
-}
-
-fn Terms.is_declined(self, item: Name, shelf: Name) -> Bool {
-  @declined.get(item) is some(shelves) and shelves.has(shelf)
 }

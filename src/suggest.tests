@@ -8,7 +8,8 @@ fn terms_with(others: List<(Name, Shelf)>, take items: List<(Name, Item)>) -> Te
   closed.size.width = 1000
   var shelves: Map<Name, Shelf> = Map.of_pairs([("X", closed)])
   for (name, shelf) in others { shelves[name] = Shelf { ..shelf, stop: shelves.size } }
-  Terms { site: plain_site(), layout: Layout.new(shelves, Map.of_pairs(items)), today: day(0) }
+  layout = Layout.new(shelves, Map.of_pairs(items))
+  Terms { site: plain_site(), layout, restrictions: fixtures.restrictions_with(Map()) }
 }
 
 // A, B and C are 10, 20 and 30 m from X.
@@ -71,7 +72,7 @@ test "an item that's on the list is offered nothing, and takes only the room tha
 
 test "a shelf that was declined for one item is offered to the next" {
   var terms = terms_with(three_shelves(), [("tea", item_on("X")), ("jam", item_on("X"))])
-  terms.declined["tea"] = Set.of(["A"])
+  terms.restrictions.declined["tea"] = Set.of(["A"])
   expect terms.cells() == "B A"
 }
 
@@ -185,7 +186,7 @@ fn slow_suggestions(terms: Terms) -> List<Suggestion> {
         and not terms.on_the_list.has(mover)
         and not layout.shelves[to].is_closed
         and item.zones.has(layout.shelves[to].zone)
-        and not terms.declined[mover].has(to)
+        and not terms.restrictions.declined[mover].has(to)
         and always_bears(layout, to, moves + [[Step { item: mover, from, to }]])
     })
 
@@ -202,14 +203,14 @@ fn slow_suggestions(terms: Terms) -> List<Suggestion> {
 }
 
 test "each row has the nearest shelf that no mixture of moves can overfill" (seed: Int) {
-  Basis { site, layout, today, declined, .. } = fixtures.random_zoned_basis(seed)
-  var terms = Terms { site, layout, today, declined, listed: random_list(layout, seed) }
+  Basis { site, layout, restrictions, .. } = fixtures.random_zoned_basis(seed)
+  var terms = Terms { site, layout, restrictions, listed: random_list(layout, seed) }
 
   // The first move has been declined.
   for at, steps in copy terms.listed {
     for step in steps {
       if at == 0 {
-        terms.declined[step.item].add(step.to)
+        terms.restrictions.declined[step.item].add(step.to)
       } else {
         terms.on_the_list.add(step.item)
       }

@@ -6,6 +6,7 @@ import time { Date }
 import ./history { History, Intake, OrderLine }
 import ./layout { Item, Layout, Misfit, Shelf, Step, are_apart, is_outcome }
 import ./payback { Basis, Choice, MoveCount }
+import ./restrictions { DeclinedShelves, Restrictions, has_rested, is_declined }
 import ./search
 import ./site { Days, Site }
 import ./suggest { Suggestion, Terms }
@@ -79,7 +80,7 @@ pub data Proposal {
 }
 
 // Tonight's list. `numbers` has the number of each of the `choices`.
-pub data Plan { basis: Basis, choices: List<Choice>, numbers: List<Int> }
+pub data Plan { date: Date, basis: Basis, choices: List<Choice>, numbers: List<Int> }
 
 pub data UnknownMove {}
 pub data AlreadyMade {}
@@ -147,7 +148,7 @@ pub fn Warehouse.propose(edit self, today: Date, payback_days: Days, most: MoveC
   claim identical(result.basis.layout, @layout) and identical(result.basis.site, @site)
   claim result.basis.sample == @history.sample.entries.map(entry => entry.order)
   claim result.basis.orders_per_day == @history.memory.orders_per_day()
-  claim result.basis.today == today and result.basis.payback_days == payback_days
+  claim result.date == today and result.basis.payback_days == payback_days
 
   // So the rules that `choose` keeps hold of the saved layout.
   claim every choice in result.choices {
@@ -157,7 +158,9 @@ pub fn Warehouse.propose(edit self, today: Date, payback_days: Days, most: MoveC
 
   claim every choice in result.choices {
     every step in choice.steps {
-      @layout.allows(step) and not is_barred(old @proposals, step.item, step.to, today)
+      @layout.allows(step)
+        and has_rested(@layout, step.item, @site.rest_days, today)
+        and not is_barred(old @proposals, step.item, step.to, today)
     }
   }
 
@@ -179,22 +182,20 @@ pub fn Warehouse.propose(edit self, today: Date, payback_days: Days, most: MoveC
   memory = @history.memory
   orders_per_day = memory.orders_per_day()
   sample = @history.sample.orders()
-  declined = declined_on(@proposals, today)
   basis = Basis {
     site: @site,
     layout: @layout,
     sample,
     orders_per_day,
-    today,
     payback_days,
-    declined,
+    restrictions: @restrictions_on(today),
   }
 
   choices = basis.choose(search.candidates(basis, memory), most)
   var numbers = List<Int>()
   for choice in choices { numbers.push(@number_for(choice.steps, today)) }
   @last_list = numbers
-  Plan { basis, choices, numbers }
+  Plan { date: today, basis, choices, numbers }
 }
 
 pub fn Warehouse.suggestions(self, today: Date) -> List<Suggestion> {
@@ -203,13 +204,14 @@ pub fn Warehouse.suggestions(self, today: Date) -> List<Suggestion> {
     and rows == result
     and identical(terms.layout, @layout)
     and identical(terms.site, @site)
-    and terms.today == today
+    and identical(terms.restrictions, @restrictions_on(today))
     and terms.listed == @still_listed().map(proposal => proposal.steps)
     and every item: Name { terms.on_the_list.has(item) == @asks_to_move(item, today) }
 
   claim every row in result {
     if row.move_to is some(to) {
       @layout.allows(Step { item: row.misplaced.item, from: row.misplaced.shelf, to })
+        and has_rested(@layout, row.misplaced.item, @site.rest_days, today)
         and not is_barred(@proposals, row.misplaced.item, to, today)
     }
   }
@@ -222,11 +224,14 @@ pub fn Warehouse.suggestions(self, today: Date) -> List<Suggestion> {
   Terms {
     site: @site,
     layout: @layout,
-    today,
-    declined: declined_on(@proposals, today),
+    restrictions: @restrictions_on(today),
     listed: @still_listed().map(proposal => proposal.steps),
     on_the_list: @items_to_move(today),
   }.suggestions()
+}
+
+fn Warehouse.restrictions_on(self, today: Date) -> Restrictions {
+  Restrictions { today, rest_days: @site.rest_days, declined: declined_on(@proposals, today) }
 }
 
 // A declined move keeps its room, since it may be made after all, but staff aren't asked for it.
@@ -298,20 +303,18 @@ fn Warehouse.still_listed(self) -> List<Proposal> {
 }
 
 // Returns the shelves that each item mustn't be sent to by a list of this date.
-fn declined_on(proposals: [Proposal], date: Date) -> Map<Name, Set<Name>> {
+fn declined_on(proposals: [Proposal], date: Date) -> DeclinedShelves {
   claim every item: Name {
     every shelf: Name {
-      (result.get(item) is some(shelves) and shelves.has(shelf))
-        == is_barred(proposals, item, shelf, date)
+      is_declined(result, item, shelf) == is_barred(proposals, item, shelf, date)
     }
   }
 
-  var declined = Map<Name, Set<Name>>()
+  var declined: DeclinedShelves = Map()
   for at, proposal in proposals {
     invariant every item: Name {
       every shelf: Name {
-        (declined.get(item) is some(shelves) and shelves.has(shelf))
-          == is_barred(proposals[..at], item, shelf, date)
+        is_declined(declined, item, shelf) == is_barred(proposals[..at], item, shelf, date)
       }
     }
 
@@ -319,7 +322,7 @@ fn declined_on(proposals: [Proposal], date: Date) -> Map<Name, Set<Name>> {
     for done, step in proposal.steps {
       invariant every item: Name {
         every shelf: Name {
-          (declined.get(item) is some(shelves) and shelves.has(shelf))
+          is_declined(declined, item, shelf)
             == (is_barred(proposals[..at], item, shelf, date)
               or any other in proposal.steps[..done] { other.item == item and other.to == shelf })
         }

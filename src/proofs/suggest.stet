@@ -3,15 +3,10 @@ part of suggest
 // The item is free to move, and the shelf suits it, clears it and wasn't declined for it.
 pub spec fn Terms.permits(self, mover: Name, to: Name) -> Bool {
   @layout.items.get(mover) is some(item)
-    and not item.is_pinned
     and not @on_the_list.has(mover)
-    and @layout.welcomes(to, item)
+    and @restrictions.allow(@layout, Step { item: mover, from: item.home, to })
     and item.size.height <= @layout.shelves[to].size.height
     and item.size.depth <= @layout.shelves[to].size.depth
-    and not (@declined.get(mover) is some(shelves) and shelves.has(to))
-    and if item.moved_on is some(date) {
-      date.day_number() + @site.rest_days <= @today.day_number()
-    }
 }
 
 // The shelf can take all that these rows and the list send to it, even if nothing else leaves it.
@@ -77,8 +72,7 @@ spec fn Bay.fits(self, item: Item) -> Bool {
 spec fn Terms.accepts(self, to: Name, bay: Bay, mover: Name) -> Bool {
   @layout.items.get(mover) is some(item)
     and bay.fits(item)
-    and bay.shelf.suits(item)
-    and not @is_declined(mover, to)
+    and @restrictions.allow(@layout, Step { item: mover, from: item.home, to })
 }
 
 // The bays are the layout's shelves, with the room that these holds and rows take.
