@@ -259,6 +259,34 @@ spec fn item_after(layout: Layout, steps: [Step], date: Date, name: Name) -> Ite
   Item { ..item, home: final.to, moved_on: date }
 }
 
+pub fn Layout.is_in_place(self, steps: [Step]) -> Bool {
+  steps.all(step => @items.get(step.item)?.home == step.to)
+}
+
+// Returns a step for each item that isn't on its new home yet.
+pub fn Layout.steps_to(self, homes: Map<Name, Name>) -> List<Step> {
+  claim if succeeds {
+    every step in result {
+      homes.get(step.item) == step.to and @items.get(step.item)?.home != step.to
+    }
+  }
+
+  claim if succeeds {
+    every name, home in homes {
+      @items.get(name) is some(item)
+        and (item.home == home or result.any(step => step.item == name))
+    }
+  }
+
+  var steps = List<Step>()
+  for name, to in homes {
+    item = @items.get(name) else fail Misfit.unknown_item(name)
+    if item.home != to { steps.push(Step { item: name, from: item.home, to }) }
+  }
+
+  steps
+}
+
 // Trying `after` would give the same answer, but would copy every item and shelf.
 pub fn Layout.can_make(self, steps: [Step]) -> Bool {
   claim result == @fits(steps)

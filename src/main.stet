@@ -4,6 +4,7 @@ import io
 import system
 import time { Date }
 import zone
+import ./chronology { TooEarly }
 import ./formats { BadInput, ItemFile, ShelfFile }
 import ./history { Intake, OrderLine }
 import ./layout { Item, Layout, Misfit, Step }
@@ -12,7 +13,8 @@ import ./sheet { Format, Sheet, misplaced_note }
 import ./site { Days, Site }
 import ./store { Unusable }
 import ./units { Name }
-import ./warehouse { AlreadyMade, EmptyZone, TooEarly, UnknownMove, Warehouse }
+import ./warehouse { AlreadyMade, UnknownMove, Warehouse }
+import ./zones { EmptyZone }
 
 // Learns which goods are picked together, and proposes shelf moves that repay their labor.
 // A sheet of suggestions is good only until the next sheet or list,

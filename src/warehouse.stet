@@ -3,14 +3,16 @@ part proofs/warehouse
 
 import bytes { Bytes }
 import time { Date }
+import ./chronology { TooEarly, check_last_moves, has_moved_since, is_later }
 import ./history { History, Intake, OrderLine }
-import ./layout { Item, Layout, Misfit, Shelf, Step, are_apart, is_outcome }
+import ./layout { Item, Layout, Shelf, Step, are_apart, is_outcome }
 import ./payback { Basis, Choice, MoveCount }
 import ./restrictions { DeclinedShelves, Restrictions, has_rested, is_declined }
 import ./search
 import ./site { Days, Site }
 import ./suggest { Suggestion, Terms }
-import ./units { Name, Zone }
+import ./units { Name }
+import ./zones { check_zones, has_every_zone }
 
 pub type Warehouse {
   pub readonly site: Site,
@@ -84,22 +86,6 @@ pub data Plan { date: Date, basis: Basis, choices: List<Choice>, numbers: List<I
 
 pub data UnknownMove {}
 pub data AlreadyMade {}
-
-// An item has a zone that no shelf has, which is most likely misspelled.
-pub data EmptyZone { item: Name, zone: Zone }
-
-pub fn EmptyZone.message(self) -> Text { "{@item} has the zone {@zone}, but no shelf does" }
-
-// What shows that a move's date is wrong. Such a date would end its items' rest too soon.
-pub type TooEarly = moved(item: Name, on: Date) | listed(on: Date) | learned(up_to: Date)
-
-pub fn TooEarly.message(self) -> Text {
-  match self {
-    :moved(item, date) => "the date is before {item} was last moved, on {date}"
-    :listed(date) => "the date is before it was last listed, on {date}"
-    :learned(date) => "the date is before the last orders that were learned, on {date}"
-  }
-}
 
 pub fn Warehouse.new(take site: Site, take layout: Layout) -> Warehouse {
   Warehouse { site, layout }
@@ -374,8 +360,6 @@ fn Warehouse.number_for(edit self, steps: [Step], today: Date) -> Int {
   @proposals.size
 }
 
-fn is_later(known: Date?, date: Date) -> Bool { known is some(then) and then > date }
-
 // Records that a listed move was made, and returns false if that was known already.
 pub fn Warehouse.confirm(edit self, number: Int, today: Date) -> Bool {
   claim if fails { identical(self, old self) }
@@ -437,7 +421,7 @@ pub fn Warehouse.confirm(edit self, number: Int, today: Date) -> Bool {
   proposal = @proposals[number - 1]
   if proposal.is_made { return false }
 
-  is_news = not is_in_place(@layout, proposal.steps)
+  is_news = not @layout.is_in_place(proposal.steps)
   if is_news {
     if proposal.listed_on is some(date) and today < date { fail TooEarly.listed(date) }
 
@@ -525,59 +509,18 @@ pub fn Warehouse.record_moves(edit self, homes: Map<Name, Name>, today: Date) ->
     }
   }
 
-  steps = steps_to(@layout, homes)
+  steps = @layout.steps_to(homes)
   check_last_moves(@layout, steps, today)
   @layout = @layout.after(steps, today)
 
   // Otherwise a late report of its number would make the move again, even after it was undone.
   for edit proposal in @proposals {
-    if proposal.steps.any(step => homes.has(step.item)) and is_in_place(@layout, proposal.steps) {
+    if proposal.steps.any(step => homes.has(step.item)) and @layout.is_in_place(proposal.steps) {
       proposal.is_made = true
     }
   }
 
   steps
-}
-
-fn is_in_place(layout: Layout, steps: [Step]) -> Bool {
-  steps.all(step => layout.items.get(step.item)?.home == step.to)
-}
-
-fn steps_to(layout: Layout, homes: Map<Name, Name>) -> List<Step> {
-  claim if succeeds {
-    every step in result {
-      homes.get(step.item) == step.to and layout.items.get(step.item)?.home != step.to
-    }
-  }
-
-  claim if succeeds {
-    every name, home in homes {
-      layout.items.get(name) is some(item)
-        and (item.home == home or result.any(step => step.item == name))
-    }
-  }
-
-  var steps = List<Step>()
-  for name, to in homes {
-    item = layout.items.get(name) else fail Misfit.unknown_item(name)
-    if item.home != to { steps.push(Step { item: name, from: item.home, to }) }
-  }
-
-  steps
-}
-
-fn check_last_moves(layout: Layout, steps: [Step], date: Date) {
-  claim succeeds == every step in steps { not has_moved_since(layout, step.item, date) }
-
-  for step in steps {
-    if layout.items.get(step.item) is some(item) and item.moved_on is some(last) and date < last {
-      fail TooEarly.moved(step.item, last)
-    }
-  }
-}
-
-spec fn has_moved_since(layout: Layout, name: Name, date: Date) -> Bool {
-  layout.items.get(name) is some(item) and item.moved_on is some(last) and last > date
 }
 
 // Takes up new settings, shelves and items. An item that's already known stays where it is.
@@ -635,23 +578,4 @@ pub fn Warehouse.restock(
   }
 
   @site = site
-}
-
-spec fn has_every_zone(layout: Layout) -> Bool {
-  every _, item in layout.items {
-    every zone in item.zones {
-      any _, shelf in layout.shelves { shelf.zone == zone }
-    }
-  }
-}
-
-fn check_zones(layout: Layout) {
-  claim succeeds == has_every_zone(layout)
-
-  zones = Set.of(layout.shelves.map((_, shelf) => shelf.zone))
-  for name, item in layout.items {
-    for zone in item.zones {
-      if not zones.has(zone) { fail EmptyZone { item: name, zone } }
-    }
-  }
 }

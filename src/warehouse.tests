@@ -1,4 +1,5 @@
 import ./fixtures { day, full_aisle, item_on, one_aisle, plain_site, swap_of }
+import ./layout { Misfit }
 
 fn new_house() -> Warehouse { Warehouse.new(plain_site(), full_aisle()) }
 

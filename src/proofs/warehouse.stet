@@ -1,5 +1,7 @@
 part of warehouse
 
+import ../chronology
+
 // Staff may make any of a list's moves, in any order, and report some of them twice. Every report
 // is accepted, and the items end up where the list said. The result is a Layout, so every shelf is
 // within its limits after each one.
@@ -13,6 +15,7 @@ pub fn any_listed_moves_can_be_made(
 ) -> ProofOnly<Bool> {
   proved require tonight <= date and not is_later(house.history.last_day, date)
   proved require every proposal in house.proposals { not is_later(proposal.listed_on, date) }
+
   claim succeeds and result
 
   plan = house.propose(tonight, payback_days, most)
