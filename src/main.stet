@@ -9,11 +9,12 @@ import ./formats { BadInput, ItemFile, ShelfFile }
 import ./history { Intake, OrderLine }
 import ./layout { Item, Layout, Misfit, Step }
 import ./payback { MoveCount }
+import ./proposals { AlreadyMade, UnknownMove, move_of }
 import ./sheet { Format, Sheet, misplaced_note }
 import ./site { Days, Site }
 import ./store { Unusable }
 import ./units { Name }
-import ./warehouse { AlreadyMade, UnknownMove, Warehouse }
+import ./warehouse { Warehouse }
 import ./zones { EmptyZone }
 
 // Learns which goods are picked together, and proposes shelf moves that repay their labor.
@@ -372,7 +373,7 @@ fn decline_all(edit house: Warehouse, numbers: [Int], date: Date) -> Map<Int, Da
   }
 
   claim if succeeds {
-    every number, until in result { house.proposals.get(number - 1)?.declined_until == until }
+    every number, until in result { move_of(house.proposals, number)?.declined_until == until }
   }
 
   var dates = Map<Int, Date>()

@@ -7,7 +7,11 @@ import ./chronology { TooEarly, check_last_moves, has_moved_since, is_later }
 import ./history { History, Intake, OrderLine }
 import ./layout { Item, Layout, Shelf, Step, are_apart, is_outcome }
 import ./payback { Basis, Choice, MoveCount }
-import ./restrictions { DeclinedShelves, Restrictions, has_rested, is_declined }
+import ./proposals {
+  Proposal, UnknownMove, add_to_list, changes_only, declined_on, is_barred, is_listed,
+  is_still_listed, keeps_declines, keeps_numbers, move_of, numbered, still_listed,
+}
+import ./restrictions { Restrictions, has_rested }
 import ./search
 import ./site { Days, Site }
 import ./suggest { Suggestion, Terms }
@@ -18,10 +22,7 @@ pub type Warehouse {
   pub readonly site: Site,
   pub readonly layout: Layout,
   pub readonly history: History = History {},
-
-  // Every move that was ever listed. Its number is its position, counted from 1, so that a number
-  // from an old sheet can't be taken for one of tonight's.
-  pub readonly proposals: List<Proposal> = [],
+  pub readonly proposals: List<Proposal> = [],  // Every move that was ever listed.
 
   // The numbers on the list that was printed last, whatever its date. Older data files don't say.
   pub readonly last_list: List<Int>? = none,
@@ -56,47 +57,21 @@ spec fn keeps_rests(before: Layout, after: Layout) -> Bool {
   }
 }
 
-spec fn keeps_numbers(before: [Proposal], after: [Proposal]) -> Bool {
-  after.size >= before.size and every at, proposal in before {
-    after[at].steps == proposal.steps
-      and (after[at].is_made or not proposal.is_made)
-      and if proposal.listed_on is some(then) { after[at].listed_on is some(now) and now >= then }
-  }
-}
-
-spec fn keeps_declines(before: [Proposal], after: [Proposal]) -> Bool {
-  after.size >= before.size and every at, proposal in before {
-    if proposal.declined_until is some(then) {
-      after[at].declined_until is some(now) and now >= then
-    }
-  }
-}
-
 pub Warehouse is Bytes { is_saved = true }
-
-pub data Proposal {
-  steps: List<Step>,
-  is_made: Bool = false,
-  listed_on: Date? = none,       // The latest list that had it. Older data files don't say.
-  declined_until: Date? = none,  // No list before this date sends an item where a step does.
-}
 
 // Tonight's list. `numbers` has the number of each of the `choices`.
 pub data Plan { date: Date, basis: Basis, choices: List<Choice>, numbers: List<Int> }
-
-pub data UnknownMove {}
-pub data AlreadyMade {}
 
 pub fn Warehouse.new(take site: Site, take layout: Layout) -> Warehouse {
   Warehouse { site, layout }
 }
 
 pub spec fn Warehouse.is_made(self, number: Int) -> Bool {
-  @proposals.get(number - 1) is some(proposal) and proposal.is_made
+  move_of(@proposals, number) is some(proposal) and proposal.is_made
 }
 
 spec fn Warehouse.steps_of(self, number: Int) -> [Step] {
-  if @proposals.get(number - 1) is some(proposal) { proposal.steps } else { [] }
+  if move_of(@proposals, number) is some(proposal) { proposal.steps } else { [] }
 }
 
 spec fn Warehouse.has_arrived(self, steps: [Step]) -> Bool {
@@ -105,7 +80,7 @@ spec fn Warehouse.has_arrived(self, steps: [Step]) -> Bool {
 
 // The move is waiting, it fits, and nothing that bears on it is dated after this date.
 spec fn Warehouse.is_ready(self, number: Int, date: Date) -> Bool {
-  @proposals.get(number - 1) is some(proposal)
+  move_of(@proposals, number) is some(proposal)
     and not proposal.is_made
     and @layout.fits(proposal.steps)
     and not is_later(proposal.listed_on, date)
@@ -179,7 +154,10 @@ pub fn Warehouse.propose(edit self, today: Date, payback_days: Days, most: MoveC
 
   choices = basis.choose(search.candidates(basis, memory), most)
   var numbers = List<Int>()
-  for choice in choices { numbers.push(@number_for(choice.steps, today)) }
+  for choice in choices {
+    numbers.push(add_to_list(edit @proposals, choice.steps, today))
+  }
+
   @last_list = numbers
   Plan { date: today, basis, choices, numbers }
 }
@@ -191,7 +169,7 @@ pub fn Warehouse.suggestions(self, today: Date) -> List<Suggestion> {
     and identical(terms.layout, @layout)
     and identical(terms.site, @site)
     and identical(terms.restrictions, @restrictions_on(today))
-    and terms.listed == @still_listed().map(proposal => proposal.steps)
+    and terms.listed == still_listed(@proposals, @last_list).map(proposal => proposal.steps)
     and every item: Name { terms.on_the_list.has(item) == @asks_to_move(item, today) }
 
   claim every row in result {
@@ -211,7 +189,7 @@ pub fn Warehouse.suggestions(self, today: Date) -> List<Suggestion> {
     site: @site,
     layout: @layout,
     restrictions: @restrictions_on(today),
-    listed: @still_listed().map(proposal => proposal.steps),
+    listed: still_listed(@proposals, @last_list).map(proposal => proposal.steps),
     on_the_list: @items_to_move(today),
   }.suggestions()
 }
@@ -224,14 +202,14 @@ fn Warehouse.restrictions_on(self, today: Date) -> Restrictions {
 fn Warehouse.items_to_move(self, today: Date) -> Set<Name> {
   claim every item: Name { result.has(item) == @asks_to_move(item, today) }
 
-  moves = @still_listed()
+  moves = still_listed(@proposals, @last_list)
   var items = Set<Name>()
   for at, move in moves {
     invariant every item: Name {
       items.has(item) == any done in moves[..at] { calls_for(@layout, done, item, today) }
     }
 
-    if is_later(move.declined_until, today) { continue }
+    if move.is_declined_on(today) { continue }
     for done, step in move.steps {
       invariant every item: Name {
         items.has(item)
@@ -248,8 +226,8 @@ fn Warehouse.items_to_move(self, today: Date) -> Set<Name> {
 
 // The item is where the last list found it, and its move there is neither made nor declined today.
 spec fn Warehouse.asks_to_move(self, item: Name, today: Date) -> Bool {
-  any at, proposal in @proposals {
-    @is_still_listed(at + 1) and calls_for(@layout, proposal, item, today)
+  any move in @proposals {
+    is_still_listed(@proposals, @last_list, move) and calls_for(@layout, move, item, today)
   }
 }
 
@@ -263,127 +241,23 @@ spec fn finds(layout: Layout, steps: [Step], item: Name) -> Bool {
   }
 }
 
-spec fn Warehouse.is_still_listed(self, number: Int) -> Bool {
-  not @is_made(number)
-    and (@last_list is none or (@last_list is some(numbers) and numbers.has(number)))
-}
-
-// Returns the last list's moves that aren't made yet. If that list isn't known, any move may be on
-// it.
-fn Warehouse.still_listed(self) -> List<Proposal> {
-  claim every at, proposal in @proposals {
-    if @is_still_listed(at + 1) { result.has(proposal) }
-  }
-
-  claim every found in result {
-    any at, proposal in @proposals { @is_still_listed(at + 1) and proposal == found }
-  }
-
-  var moves = List<Proposal>()
-  for at, proposal in @proposals {
-    is_older = @last_list is some(numbers) and not numbers.has(at + 1)
-    if not proposal.is_made and not is_older { moves.push(proposal) }
-  }
-
-  moves
-}
-
-// Returns the shelves that each item mustn't be sent to by a list of this date.
-fn declined_on(proposals: [Proposal], date: Date) -> DeclinedShelves {
-  claim every item: Name {
-    every shelf: Name {
-      is_declined(result, item, shelf) == is_barred(proposals, item, shelf, date)
-    }
-  }
-
-  var declined: DeclinedShelves = Map()
-  for at, proposal in proposals {
-    invariant every item: Name {
-      every shelf: Name {
-        is_declined(declined, item, shelf) == is_barred(proposals[..at], item, shelf, date)
-      }
-    }
-
-    if not is_later(proposal.declined_until, date) { continue }
-    for done, step in proposal.steps {
-      invariant every item: Name {
-        every shelf: Name {
-          is_declined(declined, item, shelf)
-            == (is_barred(proposals[..at], item, shelf, date)
-              or any other in proposal.steps[..done] { other.item == item and other.to == shelf })
-        }
-      }
-
-      declined.get_or_insert(step.item, Set()).add(step.to)
-    }
-  }
-
-  declined
-}
-
-// A move that would have taken the item to this shelf is declined until after this date.
-spec fn is_barred(proposals: [Proposal], item: Name, shelf: Name, date: Date) -> Bool {
-  any proposal in proposals {
-    proposal.declined_until is some(until)
-      and date < until
-      and any step in proposal.steps { step.item == item and step.to == shelf }
-  }
-}
-
-// Either half of a swap may come first.
-spec fn is_listed(proposals: [Proposal], number: Int, steps: [Step], date: Date) -> Bool {
-  proposals.get(number - 1) is some(proposal)
-    and not proposal.is_made
-    and (proposal.steps == steps or proposal.steps.reversed() == steps)
-    and proposal.listed_on is some(latest)
-    and latest >= date
-}
-
-// A move that's listed again keeps its number.
-fn Warehouse.number_for(edit self, steps: [Step], today: Date) -> Int {
-  claim is_listed(@proposals, result, steps, today)
-  claim every proposal in @proposals {
-    proposal.listed_on == today
-      or (old @proposals).any(known => known.listed_on == proposal.listed_on)
-  }
-
-  waiting = @proposals.find_where(proposal => {
-    not proposal.is_made and (proposal.steps == steps or proposal.steps.reversed() == steps)
-  })
-
-  if waiting is some(at) {
-    if not is_later(@proposals[at].listed_on, today) { @proposals[at].listed_on = today }
-    return at + 1
-  }
-
-  @proposals.push(Proposal { steps: copy steps, listed_on: today })
-  @proposals.size
-}
-
 // Records that a listed move was made, and returns false if that was known already.
 pub fn Warehouse.confirm(edit self, number: Int, today: Date) -> Bool {
   claim if fails { identical(self, old self) }
 
-  // Only that move's items are touched.
-  claim if succeeds {
-    every name: Name {
-      (old @proposals)[number - 1].steps.any(step => step.item == name)
-        or @layout.items.get(name) == (old @layout).items.get(name)
-    }
-  }
-
-  // If it's news, they start to rest today, and keep their size and weight. If not, none changes.
+  // If it's news, its items start to rest today, and nothing else about any item changes but their
+  // homes. If not, the layout is left alone.
   claim if succeeds and result {
-    is_outcome(old @layout, (old @proposals)[number - 1].steps, today, @layout)
+    is_outcome(old @layout, (old self).steps_of(number), today, @layout)
   }
 
   claim if succeeds and not result { identical(@layout, old @layout) }
   claim identical(@layout.shelves, (old @layout).shelves)
 
   // Those items end up where the list said.
-  claim if succeeds and not (old @proposals)[number - 1].is_made {
+  claim if succeeds and not (old self).is_made(number) {
     every name, item in @layout.items {
-      if (old @proposals)[number - 1].steps.last_where(step => step.item == name) is some(final) {
+      if (old self).steps_of(number).last_where(step => step.item == name) is some(final) {
         item.home == final.to
       }
     }
@@ -391,7 +265,7 @@ pub fn Warehouse.confirm(edit self, number: Int, today: Date) -> Bool {
 
   // Their rest can't begin before they were asked to move, or before orders that are known.
   claim if succeeds and not identical(@layout, old @layout) {
-    if (old @proposals)[number - 1].listed_on is some(listed) { listed <= today }
+    if move_of(old @proposals, number)?.listed_on is some(listed) { listed <= today }
   }
 
   claim if succeeds and not identical(@layout, old @layout) {
@@ -399,10 +273,10 @@ pub fn Warehouse.confirm(edit self, number: Int, today: Date) -> Bool {
   }
 
   // A move is carried out once at most.
-  claim if succeeds { @proposals[number - 1].is_made }
-  claim if succeeds and (old @proposals)[number - 1].is_made { identical(self, old self) }
+  claim if succeeds { @is_made(number) }
+  claim if succeeds and (old self).is_made(number) { identical(self, old self) }
 
-  claim every at, proposal in old @proposals { at == number - 1 or @proposals[at] == proposal }
+  claim changes_only(number, old @proposals, @proposals)
 
   // A move that's ready is accepted, and doesn't get in the way of those on other shelves.
   claim if (old self).is_made(number) or (old self).is_ready(number, today) { succeeds }
@@ -417,13 +291,12 @@ pub fn Warehouse.confirm(edit self, number: Int, today: Date) -> Bool {
     }
   }
 
-  if not 1 <= number <= @proposals.size { fail UnknownMove {} }
-  proposal = @proposals[number - 1]
+  edit proposal = numbered(edit @proposals, number) else fail UnknownMove {}
   if proposal.is_made { return false }
 
   is_news = not @layout.is_in_place(proposal.steps)
   if is_news {
-    if proposal.listed_on is some(date) and today < date { fail TooEarly.listed(date) }
+    proposal.check_listed_by(today)
 
     // The list may have been given an early date too, but it can't be older than its orders.
     if @history.last_day is some(date) and today < date { fail TooEarly.learned(date) }
@@ -443,7 +316,7 @@ pub fn Warehouse.confirm(edit self, number: Int, today: Date) -> Bool {
     }
   }
 
-  @proposals[number - 1].is_made = true
+  proposal.is_made = true
   is_news
 }
 
@@ -451,35 +324,22 @@ pub fn Warehouse.confirm(edit self, number: Int, today: Date) -> Bool {
 pub fn Warehouse.decline(edit self, number: Int, today: Date) -> Date {
   claim if fails { identical(self, old self) }
   claim succeeds
-    == (1 <= number <= (old @proposals).size
-      and not (old @proposals)[number - 1].is_made
-      and not is_later((old @proposals)[number - 1].listed_on, today))
+    == (move_of(old @proposals, number) is some(move)
+      and not move.is_made
+      and not is_later(move.listed_on, today))
 
-  // The answer is `rest_days` from today, or an earlier answer if that's later.
-  claim if succeeds {
-    result.day_number() == max(
-      today.day_number() + @site.rest_days,
-      ((old @proposals)[number - 1].declined_until else today).day_number(),
-    )
+  // The answer is `rest_days` from today, or an earlier answer if that's later. That's what's
+  // saved, and no other move changes.
+  claim if succeeds and move_of(old @proposals, number) is some(move) {
+    earlier = move.declined_until else today
+    result.day_number() == max(today.day_number() + @site.rest_days, earlier.day_number())
+      and move_of(@proposals, number) == Proposal { ..move, declined_until: result }
   }
 
-  // That's what's saved, and no other move changes.
-  claim if succeeds {
-    @proposals[number - 1] == Proposal { ..(old @proposals)[number - 1], declined_until: result }
-  }
+  claim changes_only(number, old @proposals, @proposals)
 
-  claim @proposals.size == (old @proposals).size
-  claim every at, proposal in old @proposals { at == number - 1 or @proposals[at] == proposal }
-
-  if not 1 <= number <= @proposals.size { fail UnknownMove {} }
-  proposal = @proposals[number - 1]
-  if proposal.is_made { fail AlreadyMade {} }
-  if proposal.listed_on is some(date) and today < date { fail TooEarly.listed(date) }
-
-  var until = today.plus_days(@site.rest_days) else panic("today is long before the year 9999")
-  if proposal.declined_until is some(known) and known > until { until = known }
-  @proposals[number - 1].declined_until = until
-  until
+  edit proposal = numbered(edit @proposals, number) else fail UnknownMove {}
+  proposal.decline(today, @site.rest_days)
 }
 
 // Records where staff have put items without being asked, and returns the steps that were news.

@@ -1,5 +1,6 @@
 import ./fixtures { day, full_aisle, item_on, one_aisle, plain_site, swap_of }
 import ./layout { Misfit }
+import ./proposals { AlreadyMade }
 
 fn new_house() -> Warehouse { Warehouse.new(plain_site(), full_aisle()) }
 
