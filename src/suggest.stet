@@ -1,8 +1,12 @@
-// Finds a shelf for each misplaced item. Staff may follow any of the suggestions and of the night's
-// list, in any order. So no room is offered twice, and none is counted on before it's been left.
+// Finds a shelf for each misplaced item. Staff may make any of the moves on one sheet of
+// suggestions and on the list before it, in any order. So a sheet offers no room twice, and counts
+// on none before it's been left. Sheets aren't saved, so the next sheet or list may offer the same
+// room.
 part proofs/suggest
 
+import time { Date }
 import ./layout { Item, Layout, Load, Misplaced, Shelf, Step }
+import ./proposals { Proposal }
 import ./restrictions { Restrictions }
 import ./site { Site }
 import ./units { Meters, Name }
@@ -14,8 +18,7 @@ pub data Terms {
   site: Site,
   layout: Layout,
   restrictions: Restrictions,
-  listed: List<List<Step>> = [],   // The moves that staff may still make from their list.
-  on_the_list: Set<Name> = Set(),  // The items that it still asks them to move.
+  last_list: List<Proposal> = [],  // Those of its moves that aren't made yet.
 }
 
 // `load` is what's on the shelf now, what's held for the list and what has been suggested so far.
@@ -41,6 +44,7 @@ pub fn Terms.suggestions(self) -> List<Suggestion> {
   claim every at, row in result { @is_best(@holds(), result[..at], row) }
 
   holds = @holds()
+  left_to_the_list = @items_to_move()
   var bays = @bays(holds), rows = List<Suggestion>()
   for misplaced in @layout.misplaced() {
     invariant @is_tally(bays, holds, rows)
@@ -55,7 +59,12 @@ pub fn Terms.suggestions(self) -> List<Suggestion> {
     invariant every at, row in rows { @is_best(holds, rows[..at], row) }
 
     item = @layout.items[misplaced.item]
-    move_to = if @on_the_list.has(misplaced.item) { none } else { @nearest(bays, misplaced.item) }
+    move_to = if left_to_the_list.has(misplaced.item) {
+      none
+    } else {
+      @nearest(bays, misplaced.item)
+    }
+
     row = Suggestion { misplaced, move_to }
     prove @is_best(holds, rows, row)
     prove if move_to is some(to) { @could_offer(holds, rows, misplaced.item, to) }
@@ -80,11 +89,30 @@ pub fn Terms.suggestions(self) -> List<Suggestion> {
   rows
 }
 
+// Returns the steps of a listed move whose items are still where the list found them.
+fn Terms.steps_left(self, move: Proposal) -> List<Step> {
+  move.steps.filter(step => @layout.items.get(step.item)?.home == step.from)
+}
+
+// Returns the items that the last list still asks staff to move.
+fn Terms.items_to_move(self) -> Set<Name> {
+  claim every item: Name { result.has(item) == @asks_to_move(item) }
+
+  var items = Set<Name>()
+  for move in @last_list {
+    if move.is_declined_on(@restrictions.today) { continue }
+    for step in @steps_left(move) { items.add(step.item) }
+  }
+
+  items
+}
+
+// A declined move keeps its room, since it may be made after all.
 fn Terms.holds(self) -> List<Hold> {
   // The list never makes room for a suggestion.
   claim every hold in result { hold.room.width >= 0 and hold.room.weight >= 0 }
 
-  @listed.flat_map(steps => holds_for(@layout, steps))
+  @last_list.flat_map(move => holds_for(@layout, @steps_left(move)))
 }
 
 fn Terms.bays(self, holds: [Hold]) -> Map<Name, Bay> {
@@ -126,10 +154,9 @@ fn Terms.bays(self, holds: [Hold]) -> Map<Name, Bay> {
 
 // A swap needs only what it adds to a shelf. It frees nothing, since it may be skipped.
 fn holds_for(layout: Layout, steps: [Step]) -> List<Hold> {
-  to_do = steps.filter(step => layout.items.get(step.item)?.home == step.from)
-  to_do.map(step => {
+  steps.map(step => {
     var gain = Load {}.plus(layout.items[step.item])
-    if to_do.first_where(other => other.from == step.to) is some(partner) {
+    if steps.first_where(other => other.from == step.to) is some(partner) {
       gain = gain.minus(layout.items[partner.item])
     }
 

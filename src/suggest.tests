@@ -65,8 +65,7 @@ test "a resting item is offered nothing and takes no room" {
 
 test "an item that's on the list is offered nothing, and takes only the room that's held for it" {
   var terms = terms_with(three_shelves(), [("tea", item_on("X")), ("jam", item_on("X"))])
-  terms.listed = [[Step { item: "tea", from: "X", to: "A" }]]
-  terms.on_the_list = Set.of(["tea"])
+  terms.last_list = [Proposal { steps: [Step { item: "tea", from: "X", to: "A" }] }]
   expect terms.cells() == "- B"
 }
 
@@ -79,7 +78,7 @@ test "a shelf that was declined for one item is offered to the next" {
 test "a listed move keeps its room, and frees none" {
   items: List<(Name, Item)> = [("tea", item_on("X")), ("oil", item_on("A"))]
   var terms = terms_with(three_shelves(), items)
-  terms.listed = [[Step { item: "oil", from: "A", to: "B" }]]
+  terms.last_list = [Proposal { steps: [Step { item: "oil", from: "A", to: "B" }] }]
   expect terms.cells() == "C"
 }
 
@@ -92,7 +91,7 @@ test "a listed swap keeps only what it adds to each shelf" {
   ] {
     oil = item_on("A", 30, 40)
     var terms = terms_with(three_shelves(), [("tea", tea), ("oil", oil), ("jam", item_on("B", 50))])
-    terms.listed = [swap_of("oil", "A", "jam", "B")]
+    terms.last_list = [Proposal { steps: swap_of("oil", "A", "jam", "B") }]
     expect terms.cells() == cell
   }
 }
@@ -104,7 +103,7 @@ test "a swap that's half reported keeps room for the other half" {
     ("jam", item_on("B", 50)),
   ]
   var terms = terms_with(three_shelves(), items)
-  terms.listed = [swap_of("oil", "A", "jam", "B")]
+  terms.last_list = [Proposal { steps: swap_of("oil", "A", "jam", "B") }]
   expect terms.cells() == "C"
 }
 
@@ -115,22 +114,18 @@ test "the room that's held for an item counts once, and the rest can be shared" 
     ("jam", item_on("X", 40)),
   ]
   var terms = terms_with(three_shelves(), items)
-  terms.listed = [[Step { item: "tea", from: "X", to: "A" }]]
-  terms.on_the_list = Set.of(["tea"])
+  terms.last_list = [Proposal { steps: [Step { item: "tea", from: "X", to: "A" }] }]
   expect terms.cells() == "B - A"
 }
 
 test "no room is held for an item that has gone, or on a shelf that has" {
   var terms = terms_with(three_shelves(), [("tea", item_on("X")), ("oil", item_on("C"))])
-  terms.listed = [
-    [
-      each(
-        Step { item: "retired", from: "B", to: "A" },
-        Step { item: "oil", from: "B", to: "A" },
-        Step { item: "oil", from: "C", to: "removed" },
-      ),
-    ],
-  ]
+  step = each(
+    Step { item: "retired", from: "B", to: "A" },
+    Step { item: "oil", from: "B", to: "A" },
+    Step { item: "oil", from: "C", to: "removed" },
+  )
+  terms.last_list = [Proposal { steps: [step] }]
   expect terms.cells() == "A"
 }
 
@@ -175,7 +170,8 @@ fn always_bears(layout: Layout, name: Name, moves: [List<Step>]) -> Bool {
 
 fn slow_suggestions(terms: Terms) -> List<Suggestion> {
   layout = terms.layout
-  var moves = copy terms.listed, rows = List<Suggestion>()
+  asked = terms.last_list.filter(move => move.declined_until is none).flat_map(move => move.steps)
+  var moves = terms.last_list.map(move => move.steps), rows = List<Suggestion>()
   for misplaced in layout.misplaced() {
     (mover, from) = (misplaced.item, misplaced.shelf)
     item = layout.items[mover]
@@ -183,7 +179,7 @@ fn slow_suggestions(terms: Terms) -> List<Suggestion> {
     offers = layout.shelves.keys().filter(to => {
       not item.is_pinned
         and has_rested
-        and not terms.on_the_list.has(mover)
+        and not asked.any(step => step.item == mover)
         and not layout.shelves[to].is_closed
         and item.zones.has(layout.shelves[to].zone)
         and not terms.restrictions.declined[mover].has(to)
@@ -204,17 +200,13 @@ fn slow_suggestions(terms: Terms) -> List<Suggestion> {
 
 test "each row has the nearest shelf that no mixture of moves can overfill" (seed: Int) {
   Basis { site, layout, restrictions, .. } = fixtures.random_zoned_basis(seed)
-  var terms = Terms { site, layout, restrictions, listed: random_list(layout, seed) }
+  last_list = random_list(layout, seed).map(steps => Proposal { steps })
+  var terms = Terms { site, layout, restrictions, last_list }
 
   // The first move has been declined.
-  for at, steps in copy terms.listed {
-    for step in steps {
-      if at == 0 {
-        terms.restrictions.declined[step.item].add(step.to)
-      } else {
-        terms.on_the_list.add(step.item)
-      }
-    }
+  if edit terms.last_list.first() is some(move) {
+    move.declined_until = day(1)
+    for step in move.steps { terms.restrictions.declined[step.item].add(step.to) }
   }
 
   expect terms.suggestions() == slow_suggestions(terms)

@@ -14,7 +14,7 @@ import ./proposals {
 import ./restrictions { Restrictions, has_rested }
 import ./search
 import ./site { Days, Site }
-import ./suggest { Suggestion, Terms }
+import ./suggest { Suggestion, Terms, calls_for }
 import ./units { Name }
 import ./zones { check_zones, has_every_zone }
 
@@ -169,8 +169,8 @@ pub fn Warehouse.suggestions(self, today: Date) -> List<Suggestion> {
     and identical(terms.layout, @layout)
     and identical(terms.site, @site)
     and identical(terms.restrictions, @restrictions_on(today))
-    and terms.listed == still_listed(@proposals, @last_list).map(proposal => proposal.steps)
-    and every item: Name { terms.on_the_list.has(item) == @asks_to_move(item, today) }
+    and terms.last_list == still_listed(@proposals, @last_list)
+    and every item: Name { terms.asks_to_move(item) == @asks_to_move(item, today) }
 
   claim every row in result {
     if row.move_to is some(to) {
@@ -189,8 +189,7 @@ pub fn Warehouse.suggestions(self, today: Date) -> List<Suggestion> {
     site: @site,
     layout: @layout,
     restrictions: @restrictions_on(today),
-    listed: still_listed(@proposals, @last_list).map(proposal => proposal.steps),
-    on_the_list: @items_to_move(today),
+    last_list: still_listed(@proposals, @last_list),
   }.suggestions()
 }
 
@@ -198,46 +197,10 @@ fn Warehouse.restrictions_on(self, today: Date) -> Restrictions {
   Restrictions { today, rest_days: @site.rest_days, declined: declined_on(@proposals, today) }
 }
 
-// A declined move keeps its room, since it may be made after all, but staff aren't asked for it.
-fn Warehouse.items_to_move(self, today: Date) -> Set<Name> {
-  claim every item: Name { result.has(item) == @asks_to_move(item, today) }
-
-  moves = still_listed(@proposals, @last_list)
-  var items = Set<Name>()
-  for at, move in moves {
-    invariant every item: Name {
-      items.has(item) == any done in moves[..at] { calls_for(@layout, done, item, today) }
-    }
-
-    if move.is_declined_on(today) { continue }
-    for done, step in move.steps {
-      invariant every item: Name {
-        items.has(item)
-          == ((any other in moves[..at] { calls_for(@layout, other, item, today) })
-            or finds(@layout, move.steps[..done], item))
-      }
-
-      if @layout.items.get(step.item)?.home == step.from { items.add(step.item) }
-    }
-  }
-
-  items
-}
-
 // The item is where the last list found it, and its move there is neither made nor declined today.
 spec fn Warehouse.asks_to_move(self, item: Name, today: Date) -> Bool {
   any move in @proposals {
     is_still_listed(@proposals, @last_list, move) and calls_for(@layout, move, item, today)
-  }
-}
-
-spec fn calls_for(layout: Layout, move: Proposal, item: Name, today: Date) -> Bool {
-  not (move.declined_until is some(until) and today < until) and finds(layout, move.steps, item)
-}
-
-spec fn finds(layout: Layout, steps: [Step], item: Name) -> Bool {
-  any step in steps {
-    step.item == item and layout.items.get(item)?.home == step.from
   }
 }
 

@@ -3,10 +3,25 @@ part of suggest
 // The item is free to move, and the shelf suits it, clears it and wasn't declined for it.
 pub spec fn Terms.permits(self, mover: Name, to: Name) -> Bool {
   @layout.items.get(mover) is some(item)
-    and not @on_the_list.has(mover)
+    and not @asks_to_move(mover)
     and @restrictions.allow(@layout, Step { item: mover, from: item.home, to })
     and item.size.height <= @layout.shelves[to].size.height
     and item.size.depth <= @layout.shelves[to].size.depth
+}
+
+pub spec fn Terms.asks_to_move(self, item: Name) -> Bool {
+  any move in @last_list { calls_for(@layout, move, item, @restrictions.today) }
+}
+
+// The item is where this move found it, and the move isn't declined today.
+pub spec fn calls_for(layout: Layout, move: Proposal, item: Name, today: Date) -> Bool {
+  not (move.declined_until is some(until) and today < until) and finds(layout, move.steps, item)
+}
+
+spec fn finds(layout: Layout, steps: [Step], item: Name) -> Bool {
+  any step in steps {
+    step.item == item and layout.items.get(item)?.home == step.from
+  }
 }
 
 // The shelf can take all that these rows and the list send to it, even if nothing else leaves it.
