@@ -6,7 +6,8 @@ import ./layout { Item, Load, Shelf, Step }
 import ./memory { Memory, Order, Trace }
 import ./payback { Basis }
 import ./restrictions { Permit }
-import ./trial { Stop, Trial, detour_to, route_of }
+import ./route { Route }
+import ./trial { Trial }
 import ./units { Name }
 
 // An item that's in fewer of the sample's orders may be there by luck, so it's never the reason for
@@ -20,7 +21,7 @@ const places_tried = 24
 type Hunch = near_the_desk | near_companions | with_its_kit(Kit)
 
 // The way past a kit's other parts, and how often it will be walked within the payback period.
-data Kit { route: List<Stop>, orders: F64 }
+data Kit { route: Route, orders: F64 }
 
 // The layout and the memory, with shelves numbered so that the search needs no lookups by name.
 type Floor { basis: read Basis, bays: List<Bay> }
@@ -109,7 +110,7 @@ fn Floor.try_places(self, mover: Good, trial: Trial) -> List<Candidate> {
 // heeded, and when too many of them tie, their counts cancel out. So this asks the sample.
 fn Floor.kit_of(self, mover: Good, trial: Trial) -> Kit? {
   basis = @basis
-  detours = trial.detours_for(mover.name, @bays[mover.bay].shelf)
+  detours = trial.most_walking_saved(mover.name, @bays[mover.bay].shelf)
   if not basis.repays(detours, basis.site.effort.relabel_seconds) { return none }
 
   orders = trial.orders_with(mover.name)
@@ -127,7 +128,7 @@ fn Floor.kit_of(self, mover: Good, trial: Trial) -> Kit? {
   scale = mover.picks / F64(orders.size)
   is_news = F64(parts_in_each.sum()) * scale > mover.companions.sum(companion => companion.orders)
   if parts_in_each.size < least_evidence or not is_news { return none }
-  Kit { route: route_of(basis.layout, parts.keys()), orders: F64(parts_in_each.size) * scale }
+  Kit { route: Route.new(basis.layout, parts.keys()), orders: F64(parts_in_each.size) * scale }
 }
 
 // Returns the items that are in these orders nearly as often as the first companion that isn't
@@ -203,7 +204,7 @@ inline fn Floor.cost(self, good: Good, bay: Size, hunch: Hunch) -> F64 {
     })
 
     // Any busy item may be another of the parts, and swapping with one of those gains nothing.
-    :with_its_kit(kit) => min(good.picks, kit.orders) * F64(detour_to(site, kit.route, shelf))
+    :with_its_kit(kit) => min(good.picks, kit.orders) * F64(kit.route.cost_of_adding(site, shelf))
   }
 
   walking + good.picks * F64(site.reach_time(shelf.level))
