@@ -1,5 +1,7 @@
 // Looks for moves that are worth making. Hunches suggest a few places for each item, and the sample
 // says what each of them would really save.
+part kits
+
 import parallel
 import ./aisles { Spot }
 import ./layout { Item, Load, Shelf, Step }
@@ -20,25 +22,16 @@ const places_tried = 24
 // The reasons to think that an item would be better off elsewhere.
 type Hunch = near_the_desk | near_companions | with_its_kit(Kit)
 
-// The way past a kit's other parts, and how often it will be walked within the payback period.
-data Kit { route: Route, orders: F64 }
-
 // The layout and the memory, with shelves numbered so that the search needs no lookups by name.
 type Floor { basis: read Basis, bays: List<Bay> }
 
 data Bay { name: Name, shelf: Shelf, load: Load = Load {}, movable: List<Good> = [] }
 
-// `picks` and each companion's `orders` are those expected within the payback period.
-data Good {
-  name: Name,
-  item: read Item,
-  permit: Permit,
-  bay: Size,
-  picks: F64,
-  companions: List<Companion>,
-}
+// `picks` and each pull's `orders` are those expected within the payback period.
+data Good { name: Name, item: read Item, permit: Permit, bay: Size, picks: F64, pulls: List<Pull> }
 
-data Companion { spot: Spot, orders: F64 }
+// Where one of an item's companions lives, and how often the two are picked together.
+data Pull { spot: Spot, orders: F64 }
 
 // A place for an item, and which of that bay's goods it would swap with, if any.
 data Place { bay: Size, partner: Size?, promise: F64 }
@@ -68,12 +61,12 @@ fn Floor.new(basis: Basis, memory: Memory) -> Floor {
     permit = basis.restrictions.permit_for(name, item) else continue
 
     trace = memory.traces.get(name) else Trace {}
-    companions = trace.companions.first_items(companions_heeded).filter_map(companion => {
+    pulls = trace.companions.first_items(companions_heeded).filter_map(companion => {
       other = try layout.items.get(companion.item)
-      Companion { spot: layout.shelves[other.home].spot, orders: companion.orders * scale }
+      Pull { spot: layout.shelves[other.home].spot, orders: companion.orders * scale }
     })
 
-    bays[bay].movable.push(Good { name, item, permit, bay, picks: trace.picks * scale, companions })
+    bays[bay].movable.push(Good { name, item, permit, bay, picks: trace.picks * scale, pulls })
   }
 
   Floor { basis, bays }
@@ -87,7 +80,7 @@ fn Floor.try_places(self, mover: Good, trial: Trial) -> List<Candidate> {
   basis = @basis
   var found = List<Candidate>()
   var hunches: List<Hunch> = [:near_the_desk, :near_companions]
-  if @kit_of(mover, trial) is some(kit) { hunches.push(:with_its_kit(kit)) }
+  if kit_of(mover, basis, trial) is some(kit) { hunches.push(:with_its_kit(kit)) }
   for place in hunches.flat_map(hunch => @best_places(mover, hunch)) {
     bay = @bays[place.bay]
     var steps: List<Step> = [Step { item: mover.name, from: mover.item.home, to: bay.name }]
@@ -104,47 +97,6 @@ fn Floor.try_places(self, mover: Good, trial: Trial) -> List<Candidate> {
   }
 
   found
-}
-
-// Returns the kit that this item has strayed from, if any. The memory can't say: few companions are
-// heeded, and when too many of them tie, their counts cancel out. So this asks the sample.
-fn Floor.kit_of(self, mover: Good, trial: Trial) -> Kit? {
-  basis = @basis
-  detours = trial.most_walking_saved(mover.name, @bays[mover.bay].shelf)
-  if not basis.repays(detours, basis.site.effort.relabel_seconds) { return none }
-
-  orders = trial.orders_with(mover.name)
-  parts = steady_companions(mover.name, orders, basis.sample)
-
-  // Best sellers turn up in anything's orders, but a kit's parts are at least half of theirs.
-  parts_in_each = orders.filter_map(at => {
-    order = basis.sample[at]
-    if order.size > 2 * parts.size { return none }  // This only saves time.
-    count = order.count(name => parts.has(name))
-    if order.size > 2 * count { none } else { count }
-  })
-
-  // It's no news if the companions that are heeded already account for as many lines.
-  scale = mover.picks / F64(orders.size)
-  is_news = F64(parts_in_each.sum()) * scale > mover.companions.sum(companion => companion.orders)
-  if parts_in_each.size < least_evidence or not is_news { return none }
-  Kit { route: Route.new(basis.layout, parts.keys()), orders: F64(parts_in_each.size) * scale }
-}
-
-// Returns the items that are in these orders nearly as often as the first companion that isn't
-// heeded, or more. If there are few enough to heed them all, it returns none of them.
-fn steady_companions(item: Name, orders: [Size], sample: [Order]) -> Set<Name> {
-  var counts = Map<Str, Int>()
-  for at in orders {
-    for name in sample[at] {
-      if name != item { counts.increment(name) }
-    }
-  }
-
-  counts.retain((_, count) => count >= least_evidence)
-  usual = counts.values().sorted_by(count => -count).get(companions_heeded) else return Set()
-  counts.retain((_, count) => 4 * count >= 3 * usual)
-  Set.of(counts.map((name, _) => copy name))
 }
 
 // Returns the places that look best on this hunch, one for each bay, with the best first.
@@ -193,15 +145,15 @@ fn Floor.best_place_in(self, bay: Size, mover: Good, hunch: Hunch, gain: F64) ->
   best
 }
 
-// A rough guess at the seconds that an item would cost if it lived in this bay.
+// A rough guess at the seconds that an item would cost if it lived in this bay. This is the
+// search's inner loop, run for every item, hunch and bay, so it's inlined to save the call.
 inline fn Floor.cost(self, good: Good, bay: Size, hunch: Hunch) -> F64 {
   site = @basis.site
   shelf = @bays[bay].shelf
   walking = match hunch {
     :near_the_desk => good.picks * F64(site.walk_time(site.map.desk, shelf.spot))
-    :near_companions => good.companions.sum(companion => {
-      companion.orders * F64(site.walk_time(shelf.spot, companion.spot))
-    })
+    :near_companions =>
+      good.pulls.sum(pull => { pull.orders * F64(site.walk_time(shelf.spot, pull.spot)) })
 
     // Any busy item may be another of the parts, and swapping with one of those gains nothing.
     :with_its_kit(kit) => min(good.picks, kit.orders) * F64(kit.route.cost_of_adding(site, shelf))
