@@ -1,33 +1,21 @@
-// The files that people give the program, and the layout that it gives back.
+// Reads the files that people give the program, and writes the CSV that it gives back.
 import csv
 import json { Json }
 import time { Date }
 import unicode
 import ./aisles { AisleMap, Spot }
+import ./columns { Columns, read_headings }
 import ./history { OrderLine }
-import ./layout { Dimensions, Item, Layout, Level, Shelf }
+import ./layout { Dimensions, Item, Layout, Level, Misplaced, Shelf }
 import ./site { Site }
+import ./stock_files { ItemFile, ShelfFile }
 import ./suggest { Suggestion }
 import ./units { Coordinate, Label, Length, Name, Weight, Zone, Zones, general }
 
 const byte_order_mark = "\u{feff}"
-const optional_columns: [Str] = ["description", "zone", "closed", "zones", "pinned"]
 
 // What's wrong with a file, and where.
 pub data BadInput { message: Text }
-
-// A file's rows, which of the optional columns it has, and those of its columns that weren't read.
-pub data ShelfFile {
-  shelves: Map<Name, Shelf>,
-  has_zone: Bool,
-  has_closed: Bool,
-  ignored: List<Text>,
-}
-
-pub data ItemFile { items: Map<Name, Item>, has_zones: Bool, has_pinned: Bool, ignored: List<Text> }
-
-// `names` has every column, trimmed and in lower case. `ignored` is worded for the file's author.
-data Columns { names: List<Text>, ignored: List<Text> }
 
 data ShelfRow is csv.Csv {
   shelf: Name,
@@ -42,6 +30,8 @@ data ShelfRow is csv.Csv {
   closed: Text = "",
 }
 
+const optional_for_shelves: [Str] = ["zone", "closed"]
+
 data ItemRow is csv.Csv {
   item: Name,
   shelf: Name,
@@ -54,6 +44,8 @@ data ItemRow is csv.Csv {
   pinned: Text = "",
 }
 
+const optional_for_items: [Str] = ["description", "zones", "pinned"]
+
 pub fn read_site(text: Str) -> Site {
   json.decode_strict<Site>(text) catch e { fail BadInput { message: "{e}" } }
 }
@@ -61,7 +53,7 @@ pub fn read_site(text: Str) -> Site {
 // The rows are in the order in which a pick list visits the shelves.
 pub fn read_shelves(text: Str, map: AisleMap) -> ShelfFile {
   var shelves = Map<Name, Shelf>()
-  columns = each_row<ShelfRow>(text, row => {
+  columns = read_table<ShelfRow>(text, optional_for_shelves, row => {
     if shelves.has(row.shelf) {
       fail BadInput { message: "shelf {row.shelf} is listed twice" }
     }
@@ -79,7 +71,7 @@ pub fn read_shelves(text: Str, map: AisleMap) -> ShelfFile {
     }
   })
 
-  columns.check_spelling(right: "zone", wrong: "zones")
+  columns.check_zone_heading(right: "zone", wrong: "zones")
   ShelfFile {
     shelves,
     has_zone: columns.names.has("zone"),
@@ -90,7 +82,7 @@ pub fn read_shelves(text: Str, map: AisleMap) -> ShelfFile {
 
 pub fn read_items(text: Str) -> ItemFile {
   var items = Map<Name, Item>()
-  columns = each_row<ItemRow>(text, row => {
+  columns = read_table<ItemRow>(text, optional_for_items, row => {
     if items.has(row.item) { fail BadInput { message: "item {row.item} is listed twice" } }
     size = Dimensions { width: row.width_cm, height: row.height_cm, depth: row.depth_cm }
     items[row.item] = Item {
@@ -103,73 +95,12 @@ pub fn read_items(text: Str) -> ItemFile {
     }
   })
 
-  columns.check_spelling(right: "zones", wrong: "zone")
+  columns.check_zone_heading(right: "zones", wrong: "zone")
   ItemFile {
     items,
     has_zones: columns.names.has("zones"),
     has_pinned: columns.names.has("pinned"),
     ignored: columns.ignored,
-  }
-}
-
-// The two files' names for zones are easily mixed up, and ignoring either sends goods astray.
-fn Columns.check_spelling(self, right: Str, wrong: Str) {
-  if @names.has(wrong) and not @names.has(right) {
-    fail BadInput { message: "the {wrong} column must be named {right}" }
-  }
-}
-
-// A poor export mustn't wipe the rules, so a known shelf keeps its value where a column is missing.
-pub fn ShelfFile.filled_from(self, saved: Layout) -> Map<Name, Shelf> {
-  claim @rules_are_in(result, saved)
-
-  var shelves = Map<Name, Shelf>()
-  for name, given in @shelves {
-    known = saved.shelves.get(name) else given
-    shelves[name] = Shelf {
-      ..given,
-      zone: if @has_zone { given.zone } else { known.zone },
-      is_closed: if @has_closed { given.is_closed } else { known.is_closed },
-    }
-  }
-
-  shelves
-}
-
-pub fn ItemFile.filled_from(self, saved: Layout) -> Map<Name, Item> {
-  claim @rules_are_in(result, saved)
-
-  var items = Map<Name, Item>()
-  for name, given in @items {
-    known = saved.items.get(name) else given
-    items[name] = Item {
-      ..given,
-      zones: if @has_zones { given.zones } else { known.zones },
-      is_pinned: if @has_pinned { given.is_pinned } else { known.is_pinned },
-    }
-  }
-
-  items
-}
-
-pub spec fn ShelfFile.rules_are_in(self, shelves: Map<Name, Shelf>, saved: Layout) -> Bool {
-  every name, given in @shelves {
-    known = saved.shelves.get(name) else given
-    shelves.get(name) is some(shelf)
-      and shelf.zone == (if @has_zone { given.zone } else { known.zone })
-      and shelf.is_closed == (if @has_closed { given.is_closed } else { known.is_closed })
-      and shelf == Shelf { ..given, zone: shelf.zone, is_closed: shelf.is_closed }
-  }
-}
-
-pub spec fn ItemFile.rules_are_in(self, items: Map<Name, Item>, saved: Layout) -> Bool {
-  every name, given in @items {
-    known = saved.items.get(name) else given
-    items.get(name) is some(item)
-      and item.zones == (if @has_zones { given.zones } else { known.zones })
-      and item.is_pinned == (if @has_pinned { given.is_pinned } else { known.is_pinned })
-      and item.size == given.size
-      and item.weight == given.weight
   }
 }
 
@@ -201,53 +132,12 @@ fn read_yes_or_no(column: Str, cell: Str) -> Bool {
   }
 }
 
-// Writes what `read_items` reads, so that the layout can be edited and given back.
-pub fn write_items(layout: Layout) -> Text {
-  var out = csv.Writer.for_programs(',', line_ending: :lf)
-  out.write_header<ItemRow>()
-  for name, item in layout.items {
-    out.write_record(ItemRow {
-      item: name,
-      shelf: item.home,
-      width_cm: item.size.width,
-      height_cm: item.size.height,
-      depth_cm: item.size.depth,
-      weight_kg: item.weight,
-      description: item.description,
-      zones: item.zones.join("|"),
-      pinned: if item.is_pinned { "yes" } else { "no" },
-    }) catch _ {
-      panic("an item's row matches its own header")
-    }
-  }
-
-  out.take_text()
-}
-
-pub fn write_misplaced(layout: Layout) -> Text {
-  var out = csv.Writer.for_programs(',', line_ending: :lf)
-  out.write_row(["item", "shelf", "reason"])
-  for found in layout.misplaced() { out.write_row([found.item, found.shelf, found.reason.name]) }
-  out.take_text()
-}
-
-pub fn write_suggestions(rows: [Suggestion]) -> Text {
-  var out = csv.Writer.for_programs(',', line_ending: :lf)
-  out.write_row(["item", "shelf", "reason", "move_to"])
-  for row in rows {
-    found = row.misplaced
-    out.write_row([found.item, found.shelf, found.reason.name, row.move_to else ""])
-  }
-
-  out.take_text()
-}
-
 // One mistyped year would fade all that's remembered, so a date after today is refused.
 pub fn read_orders(text: Str, today: Date) -> List<OrderLine> {
   if text.trim_prefix(byte_order_mark).is_blank() { return [] }  // A day may have no orders.
 
   var lines = List<OrderLine>()
-  _ = each_row<OrderLine>(text, line => {
+  _ = read_table<OrderLine>(text, optional: [], line => {
     if line.date > today {
       fail BadInput { message: "{line.date} is after tonight, {today}" }
     }
@@ -272,38 +162,64 @@ pub fn read_move_numbers(text: Str) -> List<Int> {
   numbers
 }
 
-fn each_row<Row: csv.Csv + Owned>(text: Str, handle: fn(Row) fails BadInput) -> Columns {
-  options = csv.RecordOptions { allow_missing: optional_columns, trim_cells: true }
+// Passes on each row, and returns the file's columns.
+fn read_table<Row: csv.Csv + Owned>(
+  text: Str,
+  optional: [Str],
+  handle: fn(Row) fails BadInput,
+) -> Columns {
   var reader = csv.named_reader(text, ',') catch e { fail BadInput { message: "{e}" } }
-  ignored = ignored_columns(reader.names, csv.column_names<Row>())
-  reader.rename_columns(heading => column_name(heading)) catch e {
-    fail BadInput { message: "{e}" }
-  }
+  found = read_headings(edit reader, csv.column_names<Row>(), optional)
 
-  // Without this, any file of one line would pass for a table with no rows.
-  for column in csv.column_names<Row>() {
-    if not reader.names.has(column) and not options.allow_missing.has(column) {
-      fail BadInput { message: "there's no {column} column" }
-    }
-  }
-
+  options = csv.RecordOptions { allow_missing: optional, trim_cells: true }
   while reader.next() catch e { fail BadInput { message: "{e}" } } {
     row = reader.decode<Row>(options) catch e { fail BadInput { message: "{e}" } }
     handle(row) catch e { fail BadInput { message: "line {reader.line}: {e.message}" } }
   }
 
-  Columns { names: reader.names, ignored }
+  found
 }
 
-fn column_name(heading: Str) -> Text { unicode.trim(heading).lower_ascii() }
-
-fn ignored_columns(headings: [Text], known: [Text]) -> List<Text> {
-  var ignored = List<Text>()
-  for at, heading in headings {
-    if known.has(column_name(heading)) { continue }
-    name = unicode.trim(heading)
-    ignored.push(if name.is_empty() { "column {at + 1} (no name)" } else { "\"{name}\"" })
+// Writes what `read_items` reads, so that the layout can be edited and given back.
+pub fn write_items(layout: Layout) -> Text {
+  var out = csv.Writer.for_programs(',', line_ending: :lf)
+  out.write_header<ItemRow>()
+  for name, item in layout.items {
+    out.write_record(ItemRow {
+      item: name,
+      shelf: item.home,
+      width_cm: item.size.width,
+      height_cm: item.size.height,
+      depth_cm: item.size.depth,
+      weight_kg: item.weight,
+      description: item.description,
+      zones: item.zones.join("|"),
+      pinned: if item.is_pinned { "yes" } else { "no" },
+    }) catch _ {
+      panic("an item's row matches its own header")
+    }
   }
 
-  ignored
+  out.take_text()
+}
+
+const misplaced_header: List<Text> = ["item", "shelf", "reason"]
+
+fn misplaced_cells(found: Misplaced) -> List<Text> { [found.item, found.shelf, found.reason.name] }
+
+pub fn write_misplaced(rows: [Misplaced]) -> Text {
+  write_table(misplaced_header, rows, row => misplaced_cells(row))
+}
+
+pub fn write_suggestions(rows: [Suggestion]) -> Text {
+  write_table(misplaced_header + ["move_to"], rows, row => {
+    misplaced_cells(row.misplaced) + [row.move_to else ""]
+  })
+}
+
+fn write_table<Row>(header: [Text], rows: [Row], cells_of: fn(Row) -> List<Text>) -> Text {
+  var out = csv.Writer.for_programs(',', line_ending: :lf)
+  out.write_row(header)
+  for row in rows { out.write_row(cells_of(row)) }
+  out.take_text()
 }

@@ -5,13 +5,14 @@ import system
 import time { Date }
 import zone
 import ./chronology { TooEarly }
-import ./formats { BadInput, ItemFile, ShelfFile }
+import ./formats { BadInput }
 import ./history { Intake, OrderLine }
 import ./layout { Item, Layout, Misfit, Step }
 import ./payback { MoveCount }
 import ./proposals { AlreadyMade, UnknownMove, move_of }
 import ./sheet { Format, Sheet, misplaced_note }
 import ./site { Days, Site }
+import ./stock_files { ItemFile, ShelfFile }
 import ./store { Unusable }
 import ./units { Name }
 import ./warehouse { Warehouse }
@@ -407,7 +408,7 @@ fn list_misplaced(path: Path, audit: Audit) -> Output {
 
   house = store.load(path)
   if not audit.suggest {
-    return Output { text: formats.write_misplaced(house.layout) }
+    return Output { text: formats.write_misplaced(house.layout.misplaced()) }
   }
 
   Output {
