@@ -32,7 +32,8 @@ type Command =
   | moved(Moved)      // record moves that weren't on a list
   | decline(Decline)  // turn listed moves down, and keep them off the list for a while
   | layout            // print every item and its home, as CSV
-  | misplaced(Audit)  // print items on a closed or wrong-zone shelf, as CSV; --suggest adds a shelf
+  // print items on a closed or wrong-zone shelf, as CSV; --suggest adds a shelf
+  | misplaced(MisplacedOptions)
 
 data Setup {
   site: cli.File,     // the aisle map and settings, as JSON
@@ -60,7 +61,7 @@ data Decline {
   date: Date?,         // when they were turned down (default: today)
 } where numbers.size > 0, "give the number of a move"
 
-data Audit {
+data MisplacedOptions {
   // add a move_to column: the nearest shelf that suits each item and has room. A sheet is good
   // only until the next sheet or list, so report finished moves before printing again
   suggest: Bool,
@@ -71,7 +72,7 @@ Setup is cli.Cli { site as "SITE", shelves as "SHELVES", items as "ITEMS" }
 Night is cli.Cli { orders as "ORDERS", format as "--format" }
 Moved is cli.Cli { homes as "ITEM-AND-SHELF" }
 Decline is cli.Cli { numbers as "NUMBER" }
-Audit is cli.Cli
+MisplacedOptions is cli.Cli
 
 // `notes` go to standard error, so that `text` can go straight to a printer.
 data Output { text: Text, notes: List<Text> = [] }
@@ -113,15 +114,15 @@ fn run(options: Options) -> Output {
     :setup(files) => set_up(path, files)
     :night(night) => run_night(path, night)
     :moved(moved) => record_moves(path, moved)
-    :decline(decline) => Output { text: decline_moves(path, decline) }
+    :decline(decline) => decline_moves(path, decline)
     :layout => Output { text: formats.write_items(store.load(path).layout) }
-    :misplaced(audit) => list_misplaced(path, audit)
+    :misplaced(asked) => list_misplaced(path, asked)
   }
 }
 
 fn set_up(path: Path, files: Setup) -> Output {
-  claim before take_stock(_, asked, _, _, _) { asked.retire == files.retire }
-  claim never uses Warehouse.restock except [take_stock]
+  claim before apply_setup(_, asked, _, _, _) { asked.retire == files.retire }
+  claim never uses Warehouse.restock except [apply_setup]
 
   site = read_file(files.site, text => formats.read_site(text))
   shelves = read_file(files.shelves, text => formats.read_shelves(text, site.map))
@@ -129,11 +130,11 @@ fn set_up(path: Path, files: Setup) -> Output {
 
   empty = Warehouse.new(site, Layout.new(Map(), Map()))
   store.change(path, if_missing: empty, (edit house) => {
-    take_stock(edit house, files, site, shelves, items)
+    apply_setup(edit house, files, site, shelves, items)
   })
 }
 
-fn take_stock(
+fn apply_setup(
   edit house: Warehouse,
   files: Setup,
   site: Site,
@@ -348,7 +349,7 @@ fn describe_moved(steps: [Step]) -> Text {
   steps.map(step => "Moved {step.item} from {step.from} to {step.to}.\n").join("")
 }
 
-fn decline_moves(path: Path, decline: Decline) -> Text {
+fn decline_moves(path: Path, decline: Decline) -> Output {
   claim before decline_all(_, numbers, date) {
     numbers == decline.numbers and date_or_today(decline.date) returned date
   }
@@ -359,7 +360,7 @@ fn decline_moves(path: Path, decline: Decline) -> Text {
     if_missing: none,
     (edit house) => decline_all(edit house, decline.numbers, date),
   )
-  dates.map((number, until) => "Declined #{number} until {until}.\n").join("")
+  Output { text: dates.map((number, until) => "Declined #{number} until {until}.\n").join("") }
 }
 
 // Returns the date from which each move may return, in the order given.
@@ -393,7 +394,7 @@ fn decline_all(edit house: Warehouse, numbers: [Int], date: Date) -> Map<Int, Da
   dates
 }
 
-fn list_misplaced(path: Path, audit: Audit) -> Output {
+fn list_misplaced(path: Path, options: MisplacedOptions) -> Output {
   // Asking changes nothing that's saved.
   claim never uses files except [files.read]
 
@@ -407,7 +408,7 @@ fn list_misplaced(path: Path, audit: Audit) -> Output {
   }
 
   house = store.load(path)
-  if not audit.suggest {
+  if not options.suggest {
     return Output { text: formats.write_misplaced(house.layout.misplaced()) }
   }
 

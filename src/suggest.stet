@@ -22,7 +22,7 @@ pub data Terms {
 }
 
 // `load` is what's on the shelf now, what's held for the list and what has been suggested so far.
-data Bay { shelf: Shelf, load: Load = Load {} }
+data Tally { shelf: Shelf, load: Load = Load {} }
 
 // The room that a listed move needs on a shelf.
 data Hold { shelf: Name, room: Load }
@@ -45,9 +45,9 @@ pub fn Terms.suggestions(self) -> List<Suggestion> {
 
   holds = @holds()
   left_to_the_list = @items_to_move()
-  var bays = @bays(holds), rows = List<Suggestion>()
+  var tallies = @tallies(holds), rows = List<Suggestion>()
   for misplaced in @layout.misplaced() {
-    invariant @is_tally(bays, holds, rows)
+    invariant @add_up(tallies, holds, rows)
     invariant every row in rows {
       if row.move_to is some(to) { @permits(row.misplaced.item, to) }
     }
@@ -62,7 +62,7 @@ pub fn Terms.suggestions(self) -> List<Suggestion> {
     move_to = if left_to_the_list.has(misplaced.item) {
       none
     } else {
-      @nearest(bays, misplaced.item)
+      @nearest(tallies, misplaced.item)
     }
 
     row = Suggestion { misplaced, move_to }
@@ -70,11 +70,11 @@ pub fn Terms.suggestions(self) -> List<Suggestion> {
     prove if move_to is some(to) { @could_offer(holds, rows, misplaced.item, to) }
     spec above = rows
     spec added = row
-    if move_to is some(to) { bays[to].load = bays[to].load.plus(item) }
+    if move_to is some(to) { tallies[to].load = tallies[to].load.plus(item) }
     rows.push(row)
-    prove every name, bay in bays {
-      bay.load.width.units == @width_with(rows, name) + width_held(holds, name)
-        and bay.load.weight.units == @weight_with(rows, name) + weight_held(holds, name)
+    prove every name, tally in tallies {
+      tally.load.width.units == @width_with(rows, name) + width_held(holds, name)
+        and tally.load.weight.units == @weight_with(rows, name) + weight_held(holds, name)
     } by {
       one_more_row(self, above, added, name)
     }
@@ -115,41 +115,41 @@ fn Terms.holds(self) -> List<Hold> {
   @last_list.flat_map(move => holds_for(@layout, @steps_left(move)))
 }
 
-fn Terms.bays(self, holds: [Hold]) -> Map<Name, Bay> {
-  claim @is_tally(result, holds, [])
+fn Terms.tallies(self, holds: [Hold]) -> Map<Name, Tally> {
+  claim @add_up(result, holds, [])
 
-  var bays = Map<Name, Bay>()
-  for name, shelf in @layout.shelves { bays[name] = Bay { shelf } }
+  var tallies = Map<Name, Tally>()
+  for name, shelf in @layout.shelves { tallies[name] = Tally { shelf } }
 
   items = @layout.items.values()
   for at, item in items {
-    invariant every name, _ in @layout.shelves { bays.has(name) }
-    invariant every name, bay in bays { @layout.shelves.get(name) == bay.shelf }
+    invariant every name, _ in @layout.shelves { tallies.has(name) }
+    invariant every name, tally in tallies { @layout.shelves.get(name) == tally.shelf }
 
-    invariant every name, bay in bays {
-      bay.load.width.units
+    invariant every name, tally in tallies {
+      tally.load.width.units
         == items[..at].sum(each => if each.home == name { each.size.width.units } else { 0 })
     }
 
-    invariant every name, bay in bays {
-      bay.load.weight.units
+    invariant every name, tally in tallies {
+      tally.load.weight.units
         == items[..at].sum(each => if each.home == name { each.weight.units } else { 0 })
     }
 
-    bays[item.home].load = bays[item.home].load.plus(item)
+    tallies[item.home].load = tallies[item.home].load.plus(item)
   }
 
   for at, hold in holds {
-    invariant @is_tally(bays, holds[..at], [])
+    invariant @add_up(tallies, holds[..at], [])
 
     // A setup may have taken the shelf away since the list was printed.
-    if edit bays.get(hold.shelf) is some(bay) {
-      bay.load.width += hold.room.width
-      bay.load.weight += hold.room.weight
+    if edit tallies.get(hold.shelf) is some(tally) {
+      tally.load.width += hold.room.width
+      tally.load.weight += hold.room.weight
     }
   }
 
-  bays
+  tallies
 }
 
 // A swap needs only what it adds to a shelf. It frees nothing, since it may be skipped.
@@ -165,14 +165,22 @@ fn holds_for(layout: Layout, steps: [Step]) -> List<Hold> {
   })
 }
 
-// Returns the nearest bay that the item may go to and fits. Stops are in the shelves file's order.
-fn Terms.nearest(self, bays: Map<Name, Bay>, mover: Name) -> Name? {
-  proved require every name, bay in bays { @layout.shelves.get(name) == bay.shelf }
-  claim if result is some(to) { bays.get(to) is some(bay) and @accepts(to, bay, mover) }
-  claim every name, bay in bays {
-    if @accepts(name, bay, mover) {
+// Returns the nearest shelf that the item may go to and fits. Stops are in the shelves file's
+// order.
+fn Terms.nearest(self, tallies: Map<Name, Tally>, mover: Name) -> Name? {
+  proved require every name, tally in tallies { @layout.shelves.get(name) == tally.shelf }
+  claim if result is some(to) {
+    tallies.get(to) is some(tally) and @accepts(to, tally, mover)
+  }
+
+  claim every name, tally in tallies {
+    if @accepts(name, tally, mover) {
       result is some(to)
-        and @is_no_farther(@layout.shelves[@layout.items[mover].home], bays[to].shelf, bay.shelf)
+        and @is_no_farther(
+          @layout.shelves[@layout.items[mover].home],
+          tallies[to].shelf,
+          tally.shelf,
+        )
     }
   }
 
@@ -180,23 +188,23 @@ fn Terms.nearest(self, bays: Map<Name, Bay>, mover: Name) -> Name? {
   permit = try @restrictions.permit_for(mover, item)
   home = @layout.shelves[item.home]
   var best: Offer? = none
-  for name, bay in bays {
+  for name, tally in tallies {
     invariant if best is some(offer) {
-      bays.get(offer.to) is some(chosen)
+      tallies.get(offer.to) is some(chosen)
         and @accepts(offer.to, chosen, mover)
         and offer.rank == (@site.map.distance(home.spot, chosen.shelf.spot), chosen.shelf.stop)
     }
 
-    invariant every seen, other in bays {
+    invariant every seen, other in tallies {
       if not _rest.has(seen) and @accepts(seen, other, mover) {
-        best is some(offer) and @is_no_farther(home, bays[offer.to].shelf, other.shelf)
+        best is some(offer) and @is_no_farther(home, tallies[offer.to].shelf, other.shelf)
       }
     }
 
-    if bay.shelf.broken_limit(bay.load, item) is not none { continue }
-    if not permit.covers(name, bay.shelf) { continue }
+    if tally.shelf.broken_limit(tally.load, item) is not none { continue }
+    if not permit.covers(name, tally.shelf) { continue }
 
-    rank = (@site.map.distance(home.spot, bay.shelf.spot), bay.shelf.stop)
+    rank = (@site.map.distance(home.spot, tally.shelf.spot), tally.shelf.stop)
     if best is some(offer) and offer.rank <= rank { continue }
     best = Offer { to: name, rank }
   }

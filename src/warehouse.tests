@@ -112,7 +112,8 @@ test "a move that was reported by hand and then undone isn't made again by its n
   expect house.propose(day(29), 30, 10).numbers == [2]
 }
 
-fn Warehouse.listed_on(edit self, number: Int) -> List<List<Step>> {
+// Returns the moves on a list of this day.
+fn Warehouse.moves_on(edit self, number: Int) -> List<List<Step>> {
   @propose(day(number), 30, 10).choices.map(choice => choice.steps)
 }
 
@@ -125,7 +126,7 @@ test "a declined move gives way to the next best, and returns on its date under 
   _ = house.night(0, "tea")
   expect house.decline(1, day(2)) == day(30) and house.layout == full_aisle()
   expect house.propose(day(30), 30, 10).numbers == [1]
-  expect house.listed_on(each(-5, 2, 29)) == [swap_of("tea", "D", "cup", "B")]
+  expect house.moves_on(each(-5, 2, 29)) == [swap_of("tea", "D", "cup", "B")]
 }
 
 test "a declined item isn't sent to that shelf with another partner" {
@@ -135,8 +136,8 @@ test "a declined item isn't sent to that shelf with another partner" {
   _ = house.record_moves(Map.of_pairs([("oil", "B"), ("cup", "A")]), day(-99))
 
   // Tea may not go to A, and oil, which is on B now, may not go to D.
-  expect house.listed_on(27) == [swap_of("tea", "D", "jam", "C")]
-  expect house.listed_on(28) == [swap_of("tea", "D", "cup", "A")]
+  expect house.moves_on(27) == [swap_of("tea", "D", "jam", "C")]
+  expect house.moves_on(28) == [swap_of("tea", "D", "cup", "A")]
 }
 
 test "declining again keeps the later date, whatever setup does to the rest" {
@@ -159,8 +160,8 @@ test "a declined move can be made after all, and even then isn't listed before i
 
   house.set_rest(1)
   _ = house.record_moves(Map.of_pairs([("tea", "D"), ("oil", "A")]), day(1))
-  expect house.listed_on(27) == [swap_of("tea", "D", "cup", "B")]
-  expect house.listed_on(28) == [swap_of("tea", "D", "oil", "A")]
+  expect house.moves_on(27) == [swap_of("tea", "D", "cup", "B")]
+  expect house.moves_on(28) == [swap_of("tea", "D", "oil", "A")]
 }
 
 // The list swaps tea and oil, and then every shelf is closed but two new ones.

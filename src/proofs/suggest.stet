@@ -77,25 +77,26 @@ spec fn weight_held(holds: [Hold], shelf: Name) -> Int {
   holds.sum(hold => if hold.shelf == shelf { hold.room.weight.units } else { 0 })
 }
 
-spec fn Bay.fits(self, item: Item) -> Bool {
+spec fn Tally.fits(self, item: Item) -> Bool {
   item.size.height <= @shelf.size.height
     and item.size.depth <= @shelf.size.depth
     and @load.width.units + item.size.width.units <= @shelf.size.width.units
     and @load.weight.units + item.weight.units <= @shelf.max_weight.units
 }
 
-spec fn Terms.accepts(self, to: Name, bay: Bay, mover: Name) -> Bool {
+spec fn Terms.accepts(self, to: Name, tally: Tally, mover: Name) -> Bool {
   @layout.items.get(mover) is some(item)
-    and bay.fits(item)
+    and tally.fits(item)
     and @restrictions.allow(@layout, Step { item: mover, from: item.home, to })
 }
 
-// The bays are the layout's shelves, with the room that these holds and rows take.
-spec fn Terms.is_tally(self, bays: Map<Name, Bay>, holds: [Hold], rows: [Suggestion]) -> Bool {
-  (every name, _ in @layout.shelves { bays.has(name) }) and every name, bay in bays {
-    @layout.shelves.get(name) == bay.shelf
-      and bay.load.width.units == @width_with(rows, name) + width_held(holds, name)
-      and bay.load.weight.units == @weight_with(rows, name) + weight_held(holds, name)
+// Each of the layout's shelves has a tally, of what's on it and the room that these holds and rows
+// take.
+spec fn Terms.add_up(self, tallies: Map<Name, Tally>, holds: [Hold], rows: [Suggestion]) -> Bool {
+  (every name, _ in @layout.shelves { tallies.has(name) }) and every name, tally in tallies {
+    @layout.shelves.get(name) == tally.shelf
+      and tally.load.width.units == @width_with(rows, name) + width_held(holds, name)
+      and tally.load.weight.units == @weight_with(rows, name) + weight_held(holds, name)
   }
 }
 
