@@ -109,6 +109,7 @@ pub fn Warehouse.propose(edit self, today: Date, payback_days: Days, most: MoveC
   claim identical(result.basis.layout, @layout) and identical(result.basis.site, @site)
   claim result.basis.sample == @history.sample.entries.map(entry => entry.order)
   claim result.basis.orders_per_day == @history.memory.orders_per_day()
+  claim identical(result.basis.restrictions, (old self).restrictions_on(today))
   claim result.date == today and result.basis.payback_days == payback_days
 
   // So the rules that `choose` keeps hold of the saved layout.
@@ -194,6 +195,9 @@ pub fn Warehouse.suggestions(self, today: Date) -> List<Suggestion> {
 }
 
 fn Warehouse.restrictions_on(self, today: Date) -> Restrictions {
+  claim result.today == today and result.rest_days == @site.rest_days
+  claim identical(result.declined, declined_on(@proposals, today))
+
   Restrictions { today, rest_days: @site.rest_days, declined: declined_on(@proposals, today) }
 }
 
@@ -208,8 +212,7 @@ spec fn Warehouse.asks_to_move(self, item: Name, today: Date) -> Bool {
 pub fn Warehouse.confirm(edit self, number: Int, today: Date) -> Bool {
   claim if fails { identical(self, old self) }
 
-  // If it's news, its items start to rest today, and nothing else about any item changes but their
-  // homes. If not, the layout is left alone.
+  // If it's news, only its own items change: they move, and start to rest today. If not, none does.
   claim if succeeds and result {
     is_outcome(old @layout, (old self).steps_of(number), today, @layout)
   }
