@@ -110,7 +110,7 @@ pub fn Shelf.broken_limit(self, load: Load, item: Item) -> Limit? {
 }
 
 // This isn't one of a layout's limits, since the layout has to say where goods really are.
-pub fn Shelf.suits(self, item: Item) -> Bool { not @is_closed and item.zones.has(@zone) }
+pub fn Shelf.suits(self, zones: [Zone]) -> Bool { not @is_closed and zones.has(@zone) }
 
 // An item whose home doesn't suit it.
 pub data Misplaced { item: Name, shelf: Name, reason: Unsuited }
@@ -132,7 +132,7 @@ pub fn Layout.misplaced(self) -> List<Misplaced> {
   var found = List<Misplaced>()
   for name, item in @items {
     shelf = @shelves[item.home]
-    if not shelf.suits(item) {
+    if not shelf.suits(item.zones) {
       reason: Unsuited = if shelf.is_closed { :closed } else { :zone }
       found.push(Misplaced { item: name, shelf: item.home, reason })
     }

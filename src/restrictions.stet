@@ -3,7 +3,7 @@
 import time { Date }
 import ./layout { Item, Layout, Shelf, Step }
 import ./site { Days }
-import ./units { Name }
+import ./units { Name, Zone }
 
 // The shelves that each item mustn't be sent to, since a move that took it there was declined.
 pub type DeclinedShelves = Map<Name, Set<Name>>
@@ -12,12 +12,12 @@ pub type DeclinedShelves = Map<Name, Set<Name>>
 pub data Restrictions { today: Date, rest_days: Days, declined: DeclinedShelves = Map() }
 
 // Shows that an item is free to move. It's looked up once, and then asked about many shelves.
-pub type Permit { item: read Item, declined: read Set<Name>? }
+pub type Permit { zones: [Zone], declined: read Set<Name>? }
 
 // Returns none if the item has to stay where it is.
 pub fn Restrictions.permit_for(self, name: Name, item: Item) -> Permit? {
   if item.is_pinned or @is_resting(item) { return none }
-  Permit { item, declined: @declined.get(name) }
+  Permit { zones: item.zones, declined: @declined.get(name) }
 }
 
 // A date in the future counts as recent.
@@ -25,9 +25,9 @@ fn Restrictions.is_resting(self, item: Item) -> Bool {
   item.moved_on is some(date) and time.days_between(date, @today) < @rest_days
 }
 
-// Says whether the item may go to this shelf.
-pub fn Permit.covers(self, name: Name, shelf: Shelf) -> Bool {
-  shelf.suits(@item) and not (@declined is some(shelves) and shelves.has(name))
+// Says whether the item may go to this shelf. It's inlined, since it's asked of so many shelves.
+pub inline fn Permit.covers(self, name: Name, shelf: Shelf) -> Bool {
+  shelf.suits(@zones) and not (@declined is some(shelves) and shelves.has(name))
 }
 
 pub fn Restrictions.forbid(self, layout: Layout, step: Step) -> Bool {

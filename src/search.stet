@@ -25,10 +25,11 @@ type Hunch = near_the_desk | near_companions | with_its_kit(Kit)
 // The layout and the memory, with shelves numbered so that the search needs no lookups by name.
 type Floor { basis: read Basis, bays: List<Bay> }
 
-data Bay { name: Name, shelf: Shelf, load: Load = Load {}, movable: List<Good> = [] }
+data Bay { name: read Name, shelf: Shelf, load: Load = Load {}, movable: List<Good> = [] }
 
-// `picks` and each pull's `orders` are those expected within the payback period.
-data Good { name: Name, item: read Item, permit: Permit, bay: Size, picks: F64, pulls: List<Pull> }
+// `picks` and each pull's `orders` are those expected within the payback period. `item` is a copy,
+// since the search is quicker with the sizes of a bay's goods side by side.
+data Good { name: read Name, item: Item, permit: Permit, bay: Size, picks: F64, pulls: List<Pull> }
 
 // Where one of an item's companions lives, and how often the two are picked together.
 data Pull { spot: Spot, orders: F64 }
@@ -153,7 +154,7 @@ inline fn Floor.cost(self, good: Good, bay: Size, hunch: Hunch) -> F64 {
   walking = match hunch {
     :near_the_desk => good.picks * F64(site.walk_time(site.map.desk, shelf.spot))
     :near_companions =>
-      good.pulls.sum(pull => { pull.orders * F64(site.walk_time(shelf.spot, pull.spot)) })
+      good.pulls.sum(pull => pull.orders * F64(site.walk_time(shelf.spot, pull.spot)))
 
     // Any busy item may be another of the parts, and swapping with one of those gains nothing.
     :with_its_kit(kit) => min(good.picks, kit.orders) * F64(kit.route.cost_of_adding(site, shelf))
