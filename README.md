@@ -1,162 +1,177 @@
 # Ten Shelf Moves Tonight
 
-Learns from each day's orders which goods are picked together, and proposes a few shelf swaps whose
-saved walking will repay the effort.
+Warehouse pickers walk miles because goods stay wherever they were first put. This command learns from each
+day's orders which goods are popular and which are picked together. Each night it prints a short list of
+shelf moves whose saved walking will repay the work of making them.
 
-```
-▄█▄█▄ ▄█      ▄▀▀▀ █ █    ▀▀█    ▄     ▄    ▄▀▀▀ ▄█     ▀▀█
-▄█▄█▄  █      █    ▀▀█ ▀▀  ▀█   ▀█▀▀▀▀▀█▀   █     █  ▀▀ █▀▀
- ▀ ▀  ▀▀▀      ▀▀▀   ▀    ▀▀▀                ▀▀▀ ▀▀▀    ▀▀▀
-▄▀▀▀ ▄▀▀▄ █   █ █▀▀ ▄▀▀▀   █▀█   █▄ ▄█ ▀█▀ █▄ █   █ █▀▀▄ ▄▀▀▄ █ █
- ▀▀▄ █▀▀█  █ █  █▀   ▀▀▄   ▀▀█   █ ▀ █  █  █ ▀█ ▄▀  █  █ █▀▀█  █
-▀▀▀  ▀  ▀   ▀   ▀▀▀ ▀▀▀    ▀▀▀   ▀   ▀ ▀▀▀ ▀  ▀ ▀   ▀▀▀  ▀  ▀  ▀
-  Take K103 (Masking tape) from C4-3 to C1-2
-  Take K133 (Chain oil) from C1-2 to C4-3
-  Takes 6 min, repaid in 1 day.
-```
-
-## Try it
+## One night and the next
+Build the program, and go to the example, which is a small hardware warehouse.
 ```sh
 stet release -o out/shelf-moves
 PATH="$PWD/out:$PATH"
 cd example
-
-shelf-moves setup site.json shelves.csv items.csv
-shelf-moves night orders-01-04.csv --moves 3 --date 2027-01-04
-
-# Staff made moves 1 and 2, and put those numbers in made.txt.
-shelf-moves night orders-01-05.csv --made made.txt --date 2027-01-05
-
-shelf-moves night --format html > list.html   # a page to print, with boxes to tick
-shelf-moves moved K107 A1-3 K130 B4-3         # report moves by item and new shelf
-shelf-moves decline 4                         # keep a move off the list for rest_days
-shelf-moves layout                            # every item's home, as CSV
-shelf-moves misplaced                         # items on a closed shelf or in the wrong zone
-shelf-moves misplaced --suggest               # the same, with a shelf to move each one to
 ```
-`night` lists up to 10 moves (`--moves`) that each repay within 30 days (`--payback-days`), in large
-type unless you ask for `--format plain` or `html`. Everything is saved in warehouse.data, or the
-file that `--data` names. Run `setup` again when settings, shelves or items change.
+
+**Set it up** with the map, the shelves and the items. This creates warehouse.data, where everything is saved
+unless `--data` names another file. To start the example over, delete that file.
+```console
+$ shelf-moves setup site.json shelves.csv items.csv
+shelf-moves: Misplaced items: 2 (see shelf-moves misplaced).
+Saved 36 items on 38 shelves: 36 new, 0 retired.
+```
+Lines that start with `shelf-moves:` are notes on standard error, so they stay off a printed list.
+
+**On the first night,** give it the day's orders. The example asks for just two moves, in plain text, and gives
+the date, which is otherwise today's.
+```console
+$ shelf-moves night orders-01-04.csv --moves 2 --format plain --date 2027-01-04
+shelf-moves: learned 70 orders and confirmed 0 moves
+Shelf moves for 2027-01-04
+
+#1  C4-3 ↔ C1-2
+  Take K103 (Masking tape) from C4-3 to C1-2
+  Take K133 (Chain oil) from C1-2 to C4-3
+  Saves 9 min/day. Takes 6 min, repaid in 1 day.
+
+#2  B2-3 ↔ B1-1
+  Take K102 (AA batteries) from B2-3 to B1-1
+  Take K111 (Sandpaper) from B1-1 to B2-3
+  Saves 2 min/day. Takes 6 min, repaid in 3 days.
+
+In all, 11 min of work saves 11 min a day.
+Based on a sample of 70 orders, and 70 orders a day.
+Misplaced items: 2 (see shelf-moves misplaced).
+Throw away any older list or suggestions.
+```
+Staff may make any of the moves, in any order, and write down the numbers of those that they made. The saved
+layout doesn't change until they report them.
+
+**On the next night,** give it those numbers along with the new orders. It confirms the moves, and then lists
+more. Without `--format`, the list is in large type.
+```console
+$ cat made.txt
+1 2
+$ shelf-moves night orders-01-05.csv --made made.txt --moves 1 --date 2027-01-05
+shelf-moves: learned 70 orders and confirmed 2 moves
+Shelf moves for 2027-01-05
+
+▄█▄█▄ ▀▀█     █▀▀▄ █ █    ▀▀█    ▄     ▄    ▄▀▀▄ ▄█     ▀▀█
+▄█▄█▄  ▀█     █▀▀▄ ▀▀█ ▀▀  ▀█   ▀█▀▀▀▀▀█▀   █▀▀█  █  ▀▀  ▀█
+ ▀ ▀  ▀▀▀     ▀▀▀    ▀    ▀▀▀               ▀  ▀ ▀▀▀    ▀▀▀
+▄▀▀▀ ▄▀▀▄ █   █ █▀▀ ▄▀▀▀   ▀▀█   █▄ ▄█ ▀█▀ █▄ █   █ █▀▀▄ ▄▀▀▄ █ █
+ ▀▀▄ █▀▀█  █ █  █▀   ▀▀▄   █▀▀   █ ▀ █  █  █ ▀█ ▄▀  █  █ █▀▀█  █
+▀▀▀  ▀  ▀   ▀   ▀▀▀ ▀▀▀    ▀▀▀   ▀   ▀ ▀▀▀ ▀  ▀ ▀   ▀▀▀  ▀  ▀  ▀
+  Take K107 (Wall plugs) from B4-3 to A1-3
+  Take K130 (Picture hooks) from A1-3 to B4-3
+  Takes 8 min, repaid in 4 days.
+
+In all, 8 min of work saves 2 min a day.
+Based on a sample of 138 orders, and 70 orders a day.
+Misplaced items: 2 (see shelf-moves misplaced).
+Throw away any older list or suggestions.
+$ shelf-moves layout | grep K103
+K103,C1-2,90.0,35.0,40.0,4.000,Masking tape,general,no
+```
+`layout` prints every item's home as CSV, and the masking tape is now on C1-2.
+
+**From then on,** run `night` once a day. It lists up to 10 moves (`--moves`) that each repay their labor within
+30 days (`--payback-days`). `--format html` gives a page to print, with boxes to tick. Run `setup` again when the
+settings, shelves or items change. If staff won't make a move, decline it, which keeps it off the list for
+`rest_days`.
+```console
+$ shelf-moves decline 3 --date 2027-01-06
+Declined #3 until 2027-02-03.
+```
+
+## Misplaced items
+A shelf suits an item if it's open and in one of the item's zones, and an item is misplaced if its home doesn't
+suit it. In the example, the hacksaw belongs in the `locked` zone, and the tarpaulin's shelf is closed.
+`misplaced` prints such items, and `--suggest` adds a shelf for each. Staff report those moves with `moved`, as
+they do any other that wasn't on a list.
+```console
+$ shelf-moves misplaced --suggest
+shelf-moves: Throw away any older suggestions.
+item,shelf,reason,move_to
+K121,A3-2,zone,C5-2
+K132,C3-1,closed,C5-1
+$ shelf-moves moved K121 C5-2 K132 C5-1 --date 2027-01-06
+Moved K121 from A3-2 to C5-2.
+Moved K132 from C3-1 to C5-1.
+```
+The suggested shelf is the shortest walk away of those that suit the item and have free room, and a tie goes to
+the first in the shelves file. Suggesting needs no orders, and never asks for a swap. The cell is blank if the
+item is pinned, is resting after a move, or has no shelf left to go to. It's also blank while the last list asks
+staff to move the item, so decline that move if you'd rather have a suggestion.
+
+Print the suggestions after the night's list. They leave free the room that the list and the rows above need, so
+staff can make any of the moves on either sheet, in any order.
+
+**A sheet of suggestions is good only until the next sheet or list,** which may give the same room to another
+item. So report finished moves before printing again, and throw the older sheet away.
 
 ## The files
-example/ has one of each. Columns can come in any order, but no two may have the same name. Extra ones are
-ignored, and `setup` names them on standard error. Shelves have a `zone` and items have `zones`, and `setup`
-refuses a file that has the wrong one in place of the right one.
+example/ has one of each.
 
 | File | What's in it |
 |-|-|
-| Site | How many meters across the floor each aisle is, how far down the aisles each cross aisle is, and where the packing desk is. The other settings are optional, and the example shows their defaults. |
-| Shelves | `shelf`, `aisle`, `along_m`, `level` (low, middle or high), `width_cm`, `height_cm`, `depth_cm` and `max_kg`, and optionally `zone` and `closed`. **List them in the order that your pick lists visit them.** |
-| Items | `item`, `shelf`, `width_cm`, `height_cm`, `depth_cm` and `weight_kg`, and optionally `description`, `zones` and `pinned`. Measure all of an item's stock, when it's full. Items on one shelf stand side by side. |
-| Orders | `date`, `order` and `item`, with a row for each line of an order. A file may cover many days. |
-| Made | The numbers of the moves that were really made, in the order that they were made. |
+| Site | It says how many meters across the floor each aisle is, how far down the aisles each cross aisle is, and where the packing desk is. The other settings are optional, and the example shows their defaults. |
+| Shelves | The columns are `shelf`, `aisle`, `along_m`, `level` (low, middle or high), `width_cm`, `height_cm`, `depth_cm` and `max_kg`, and optionally `zone` and `closed`. **List the shelves in the order that your pick lists visit them.** |
+| Items | The columns are `item`, `shelf`, `width_cm`, `height_cm`, `depth_cm` and `weight_kg`, and optionally `description`, `zones` and `pinned`. Measure all of an item's stock, when it's full. Items on one shelf stand side by side. |
+| Orders | The columns are `date`, `order` and `item`, with a row for each line of an order. A file may cover many days. |
+| Made | It has the numbers of the moves that were really made, in the order that they were made. |
 
-A list only sends an item to an open shelf in one of its `zones`, such as `chilled|general`, and never moves
-a pinned one. `closed` and `pinned` are `yes` or `no`. A blank cell means the zone `general`, or `no`, but
-leaving a whole column out keeps what's saved. NOTES.md has the details.
+Columns can come in any order, but no two may have the same name. `setup` ignores extra columns and names them in
+a note, but refuses a file that has `zone` in place of `zones`, or the reverse.
 
-## Shelves for misplaced items
-```
-item,shelf,reason,move_to
-RICE,A1,closed,A8
-PEAS,B5,zone,
-```
-`misplaced --suggest` adds `move_to`: the shelf that suits the item, has free room for it and is the shortest
-walk away. A tie goes to the first in the shelves file. It needs no orders, saves nothing and never suggests
-a swap. Staff report what they did with `moved`.
+A shelf has one `zone`, and an item may have several `zones`, as in `chilled|general`. `closed` and `pinned` are
+`yes` or `no`, and a pinned item is never asked to move. A blank cell means the zone `general`, or `no`. Leaving
+one of those four columns out keeps what's saved, but leaving `description` out clears the saved descriptions.
 
-**Print it after the night's list.** It leaves free the room that the list and the rows above need, so staff
-can make any of the moves on either sheet, in any order. It also skips a shelf that's declined for the item.
-The cell is blank if the item is pinned, is resting after a move, or has no shelf left to go to. It's also blank
-while the last list asks staff to move the item, so `decline` that move if you'd rather have a suggestion.
+## How it decides, and its limits
+A memory of popular items and their companions suggests places for each item, and each of those is tried on a
+random sample of past orders. The memory and the sample both fade by half every `half_life_days`. An order takes
+a walk from the desk past its shelves and back, and a bend or a stretch for each low or high one. A move takes a
+round trip for each cartload, the handling and a new label. A moved item then rests for `rest_days`.
 
-**A sheet of suggestions is good only until the next sheet or list,** which may give the same room to another
-item. So report finished moves before printing again, and throw the older sheet away. Reported moves may also
-free room for the rows that were blank.
+- A sample of only a few hundred orders flatters the moves that it picks, so start with a few weeks of past
+  orders if you have them.
+- An order is known by its date and its number. So if a night is given two files with the same order numbers on
+  one day, those orders are merged, with no note.
+- A day whose orders come in after a later day's have been learned is skipped, with a note.
+- Each move has to pay by itself, so items that only pay when they're moved together aren't moved.
 
-## How it decides
-The memory of popular items and their companions suggests places for each item, and each of those is
-tried on a random sample of past orders. Both fade by half every `half_life_days`. A part that has strayed
-from a large kit is also tried along the way past the others. An order takes a walk from the desk past its
-shelves and back, and a bend or a stretch for each low or high one. A move takes a round trip for each
-cartload, the handling and a new label. A moved item then stays put for `rest_days`.
+Among 52,000 items, a night of 50,000 orders takes about two seconds. Suggesting shelves for 4,000 of the items
+takes half a second, and for all of them about ten seconds. An order may be of any size, but one of all 52,000
+items takes about a minute to learn. NOTES.md has the finer rules.
 
-A sample of only a few hundred orders flatters the moves that it picks, so start with a few weeks of
-past orders if you have them. A night of 50,000 orders among 52,000 items takes about two seconds.
-Suggesting shelves for 4,000 of them takes half a second, and for all of them about ten seconds. An order may
-be of any size, but one of all 52,000 items takes about a minute to learn.
+## What's proved, and what's only tested
+`stet prove` checks the proofs, and `stet test --scripts` runs the tests, including the example above.
 
-## What's proved, and what's tested
-Proved:
-- **Homes and limits.** In any layout that's saved, every item has exactly one home, which exists, and
-  no shelf is over its width, height, depth or weight limit. This is checked each time a layout is made
-  or loaded, and the check is proved never to pass a bad one or refuse a good one.
-- **What changes the layout.** Learning orders, proposing moves and declining them leave it alone. A
-  confirmed move touches only its own items, and does nothing the second time. Items that are reported by
-  hand end up where they were reported, and no others move. Neither changes a pin or a zone. `setup` never
-  changes the home of an item that stays, and retires none without `--retire`.
-- **Zones, pins and closed shelves.** No list moves a pinned item, or takes an item to a shelf that's closed
-  or outside its zones. So following any part of a list misplaces nothing, until `setup` changes the rules.
-  `setup` saves the files' rules, and keeps the saved ones where a column is missing. Each `setup` checks
-  that every item's zones have a shelf, and that check is proved right. `misplaced` finds just the items
-  whose home doesn't suit them, each with the right reason.
-- **Suggestions.** Asking for them writes no file, and they have the same rows as `misplaced`. A suggested shelf
-  is open, in one of the item's zones and not declined for it, and the item isn't pinned or resting. An item
-  gets none while it's where the last list found it, unless its move there is made or is declined today.
-- **Room for suggestions.** A shelf can take all that one sheet of suggestions sends to it, beside what's on it
-  now. That doesn't cover an earlier sheet or a later list, which may use the same room. That the last list
-  is left the room it needs is only tested.
-- **The nearest shelf.** A misplaced item that isn't pinned, resting or left to the list gets the nearest shelf
-  that suits it and has room left after the rows above, and a tie goes to the first. Its cell is blank only if
-  there's none. Shelves that are declined or held for the list are passed over, and it's only tested that no
-  others are.
-- **Declined moves.** `decline` declines all the numbers that it's given, and no others, or else fails. A
-  move can be declined just if it was listed, isn't made, and wasn't last listed after the date. It's
-  declined for `rest_days`, or until an earlier decline's date if that's later, and nothing brings that
-  date forward. No list that's dated before it takes one of the move's items where the move would have.
-- **Numbers.** Each number on a list stands for the move that's described under it, which is waiting to
-  be confirmed. It keeps that move on later nights.
-- **Any of a list's moves can be made,** in any order. Each is accepted and keeps the shelves' limits,
-  its items end up where the list said, and those of the skipped moves stay put. That's proved if they're
-  confirmed before anything else is reported, even a suggested move, and before another `setup` or list.
-  The date must be no earlier than any list or order. Otherwise a move is checked when it's confirmed, and
-  may be refused.
-- **A night** confirms all the numbers that were read from `--made`, and no others, or else fails. Only
-  then does it list moves, from the saved layout and sample, for the date and period that were asked for.
-- **Payback.** Each listed move repays its labor within the period on the sample, both by itself and after
-  all the moves above it. If staff make some other mixture of the moves, one may fall short. The proof takes
-  as given the seconds that a move saves and costs, and the number of orders a day.
-- **Rest.** No resting item is listed. A rest starts on the date of the run that records the move, which is
-  never after today by the machine's clock, and that start never changes to an earlier date. For a move that's
-  confirmed by number, it's never before the move's latest list or the last orders learned. A rest can still
-  be cut short: by an early `moved --date`, by lowering `rest_days`, or by retiring the item and adding it again.
-- **No order is learned twice,** where an order is known by its date and its number.
+These things are proved:
+- **Homes and limits.** Every item has exactly one home, and no shelf is over a size or weight limit. That's
+  checked whenever a layout is made or loaded, and the check is proved right.
+- **Changes.** Unless an item is retired, its home changes only when a move is confirmed or reported. No order
+  is learned twice, and no numbered move is made twice.
+- **Restrictions.** No list or suggestion moves a pinned or resting item, or sends an item to a shelf that doesn't
+  suit it or is declined for it. A rest can still be cut short by an early `moved --date`, by lowering
+  `rest_days`, or by retiring the item and adding it again.
+- **Payback.** Each listed move repays its labor within the period on the sample, both by itself and after all the
+  moves above it. In another mixture, one may fall short. The proof takes as given the seconds that a move saves
+  and costs, and the number of orders a day.
+- **Any of a list's moves can be made,** in any order, if they're confirmed before any other report, `setup` or
+  list, and dated no earlier than any list or order. Otherwise a move is checked when it's confirmed.
+- **Suggestions.** A shelf can take all that one sheet sends to it, beside what's on it now. Each item is offered
+  the nearest shelf that it may go to and that has room, after the rows above and what's held for the list.
 
-The proofs start once the files and the command line have been read. They stop before a list is laid out or
-drawn large, or rows are written as CSV, and they don't follow the warehouse into the data file and back.
+The proofs start once the files and the command line have been read, and stop before anything is laid out for
+printing. They don't follow the warehouse into the data file and back.
 
-Only tested:
-- The seconds that a move saves and costs, the number of orders a day, and the figures on the list. A
-  separate model checks a made-up fortnight, and that its moves also pay on orders that the program
-  never saw.
-- That good moves are found. On small warehouses, the search gains at least 90% of what trying every
-  move does, with or without zones, pins and declines. It finds the one allowed shelf behind 100 better
-  ones that are forbidden, and a declined move returns on its date under its old number. A stray part is
-  brought to the rest of its kit, for kits of up to 200 parts.
-- Walking distances, and which room is held for the last list. A slow model checks each suggestion by trying
-  every mixture of the moves on its shelf. In generated runs, no mixture of the papers that staff haven't been
-  told to throw away overfills a shelf.
-- That a shelf can be suggested again once its decline ends, or once the listed move that held it is made or
-  another list is printed.
-- That `moved` and `setup` accept what fits, even if it's misplaced or pinned. The proofs say what they do
-  when they accept it.
-- Which columns a file has, and that `setup` names each one that it ignores.
-- The order and the count of misplaced items, and the lines that `decline` prints.
-- That big orders take under 1 GB among 52,000 items. The script for one order of all of them is in slow/, and
-  is run by hand.
-- The fading, that each order is remembered with the right items, reading the files and all the printing.
-- That what one run saves is what the next one finds. Generated runs, with dates in any order, are
-  compared with a model that knows only the commands and the printed lists.
-- That a crash, a power cut or two runs at once leave the data file whole.
-- That a data file that's cut short or damaged is refused. One from an older version has no checksum until
-  it's next saved, so until then, damage that leaves it plausible isn't noticed.
+These things are only tested:
+- The walking distances, the savings, the labor, the orders a day and the fading are worked out rightly.
+- The search finds good moves. On small warehouses it gains at least 90% of what trying every move does, and it
+  brings a stray part to the rest of a kit of up to 200 parts.
+- Suggestions leave the last list the room that it needs, and hold no other room for it.
+- `setup` and `moved` accept whatever fits, the files are read rightly, and the output is printed rightly.
+- What one run saves is what the next one finds, and a crash, a power cut or two runs at once leave the data file
+  whole. A damaged one is refused, though one from an older version has no checksum until it's next saved.
+- Big orders take under 1 GB among 52,000 items. The largest case is in slow/, and is run by hand.

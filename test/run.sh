@@ -1,5 +1,5 @@
 #!/bin/sh
-# Runs README.md's example through the built program, $PROGRAM. It starts in an empty folder.
+# Runs each command of the built program, $PROGRAM, on the files in example/. It starts in an empty folder.
 set -eu
 
 cp "$(dirname "$0")"/../example/* .

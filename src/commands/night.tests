@@ -51,6 +51,15 @@ test "the period and the length of the list can be chosen" with scenarios {
   })
 }
 
+test "orders with the same date and number are merged, even from two files" with scenarios {
+  after_setup(() => {
+    write_file("web.csv", "date,order,item\n1999-03-01,1,tea\n")
+    write_file("shop.csv", "date,order,item\n1999-03-01,1,cup\n")
+    expect run_command("night web.csv shop.csv").stderr
+      == "shelf-moves: learned 1 order and confirmed 0 moves\n"
+  })
+}
+
 fn set_half_life(days: Int) {
   write_site(settings: "\"sample_size\": 20, \"half_life_days\": {days}")
   expect run_command(setup).exit_code == 0

@@ -2,7 +2,7 @@
 import server/scenarios { run_command }
 import ../main { on_a_new_machine, refused, setup }
 import ./files { write_items, write_shelves, write_site }
-import ./four_goods { after_setup, four_shelves, homes_are, layout_header }
+import ./four_goods { after_setup, four_goods, four_shelves, homes_are, layout_header }
 
 test "a second setup adds and retires items, but moves none" with scenarios {
   after_setup(() => {
@@ -24,6 +24,21 @@ test "a second setup adds and retires items, but moves none" with scenarios {
       soap,A,1.0,1.0,1.0,1.000,,general,no
 
       """
+  })
+}
+
+test "an items file without descriptions clears the saved ones" with scenarios {
+  after_setup(() => {
+    write_items(:large, """
+      item, shelf, description
+      oil,  A,
+      cup,  B,
+      jam,  C,
+      tea,  D,     Green tea
+      """)
+    expect run_command(setup).exit_code == 0 and run_command("layout").stdout.contains("Green tea")
+    write_items(:large, four_goods)
+    expect run_command(setup).exit_code == 0 and homes_are("ABCD")
   })
 }
 
